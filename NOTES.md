@@ -1,0 +1,24 @@
+# Notes
+
+## Open questions about the spec
+- **Is 0000000 a sequence number?** We take it that it isn't. The sequence runs from 0000001 to
+  9999999, so an originator has 9,999,999 numbers a day.
+- **Does the counter start again each day?** We take it that it doesn't. Each originator has one
+  counter, which carries on from day to day, and that is how it comes to wrap.
+- **Which day is the settlement day?** We use the local date at the moment when the batch is
+  reserved, unless `--day` names another. Weekends and holidays aren't treated specially.
+- **What if the program stops before the clerk says whether a batch was sent?** The file may have
+  gone out, so the batch stays reserved, and whoever next picks that originator is asked about it.
+- **Where do originators come from?** A clerk adds them from the menu. They can't be removed, since
+  that would forget which numbers they have used.
+
+## Rules that must always hold
+1. No trace number is issued twice for the same originator and settlement day, across wraps and
+   restarts, unless its batch was abandoned.
+2. Every trace number is fifteen digits, and starts with the originator's eight-digit prefix.
+3. A batch is recorded in full or released in full, and an abandoned batch's numbers can be issued
+   again.
+4. A batch that's larger than the numbers left for the day is refused, with none issued. Any other
+   gets exactly as many numbers as were asked for.
+5. Numbers that a clerk has seen stay reserved until a clerk records or abandons them, even if the
+   program is killed or the power fails.

@@ -1,0 +1,3 @@
+# trace-numbers
+
+Issues trace numbers for batches of payments, as SPEC.md describes.

@@ -1,0 +1,27 @@
+// A trace number is an originator's routing prefix followed by a sequence number.
+import ./pool { Sequence }
+
+pub type Prefix = Text where is_prefix(it), "must be eight digits"
+
+pub fn is_prefix(text: Str) -> Bool { text.size == 8 and text.bytes.all(byte => byte.is_digit()) }
+
+pub fn format(prefix: Prefix, sequence: Sequence) -> Text {
+  claim result.size == 15 and every byte in result.bytes { '0' <= byte <= '9' }
+  claim result.bytes[..8] == prefix.bytes
+
+  // The sequence number can be read back, so two of them never give the same trace number.
+  claim result.bytes[8..].parse_digits(10) == sequence
+
+  proof number_reads_back(sequence, 7)
+  "{prefix}{sequence.zero_pad(7)}"
+}
+
+test "the sequence number is padded to seven digits" {
+  expect format("01100001", 1) == "011000010000001"
+  expect format("01100001", 9_999_999) == "011000019999999"
+}
+
+test "a prefix is exactly eight digits" {
+  expect is_prefix("00000000")
+  expect not is_prefix(each("", "1234567", "123456789", "1234567x", "+1234567", "١٢٣٤"))
+}

@@ -1,0 +1,115 @@
+// An originator's counter, what it has used on each settlement day, and its reserved batch.
+import time { Date }
+import ./pool { BatchSize, Pool, Run, Sequence, last_sequence, steps, times_in, total }
+import ./trace_number { Prefix }
+
+pub type Name = Text where is_name(it), "must be printable text that isn't blank"
+
+pub fn is_name(text: Str) -> Bool {
+  not text.is_blank() and not text.chars.any(char => char.is_unsafe_to_print())
+}
+
+// A batch that has been reserved, and not yet recorded or released.
+pub data Batch { day: Date, size: BatchSize }
+
+pub data TooLarge { left: Int }
+
+// Reserving a batch doesn't move the counter or change a pool. Only recording it does, so its
+// numbers can always be worked out again, and releasing it has nothing to undo.
+pub type Originator {
+  pub readonly prefix: Prefix,
+  pub readonly name: Name,
+  pub readonly counter: Sequence,
+  pub readonly reserved: Batch?,
+  unused: Map<Date, Pool>,  // A day is only here once it has a recorded batch.
+}
+  claim if @reserved is some(batch) { batch.size <= left_in(@unused, batch.day) }
+
+  // A number that has been used on a day never becomes available on that day again.
+  claim every method {
+    @prefix == old @prefix and every day: Date {
+      every number: Sequence {
+        if (old self).has_used(day, number) { @has_used(day, number) }
+      }
+    }
+  }
+
+fn left_in(unused: Map<Date, Pool>, day: Date) -> Int {
+  if unused.get(day) is some(pool) { pool.size() } else { last_sequence }
+}
+
+pub spec fn Originator.has_used(self, day: Date, number: Int) -> Bool {
+  @unused.get(day) is some(pool) and times_in(pool.runs, number) == 0
+}
+
+pub fn Originator.new(prefix: Prefix, name: Name) -> Originator {
+  claim result.prefix == prefix and result.reserved is none
+  claim every day: Date { result.left_on(day) == 9_999_999 }
+
+  Originator { prefix, name, counter: 1, reserved: none, unused: Map() }
+}
+
+// How many numbers aren't in a recorded batch of this day.
+pub fn Originator.left_on(self, day: Date) -> Int { left_in(@unused, day) }
+
+fn Originator.pool_on(self, day: Date) -> Pool { @unused.get(day) else Pool.full() }
+
+pub fn Originator.reserve(edit self, batch: Batch) {
+  proved require @reserved is none
+  claim fails == (batch.size > (old self).left_on(batch.day))
+  claim if fails { identical(self, old self) }
+  claim if succeeds { identical(self, Originator { ..old self, reserved: batch }) }
+
+  left = @left_on(batch.day)
+  if batch.size > left { fail TooLarge { left } }
+  @reserved = batch
+}
+
+// The reserved batch's sequence numbers, in the order that they're issued.
+pub fn Originator.reserved_runs(self) -> List<Run> {
+  proved require @reserved is not none
+  claim if @reserved is some(batch) {
+    total(result) == batch.size and every number: Sequence {
+      times_in(result, number) <= if @has_used(batch.day, number) { 0 } else { 1 }
+    }
+  }
+
+  batch = @reserved else panic("a batch is reserved")
+  var pool = @pool_on(batch.day)
+  pool.draw(@counter, batch.size)
+}
+
+pub fn Originator.record(edit self) {
+  proved require @reserved is not none
+  claim @reserved is none
+
+  // All of the batch's numbers are now used on its day, and nothing else has changed on any day.
+  claim if old @reserved is some(batch) {
+    every day: Date {
+      every number: Sequence {
+        @has_used(day, number)
+          == ((old self).has_used(day, number)
+            or (day == batch.day and times_in((old self).reserved_runs(), number) > 0))
+      }
+    }
+  }
+
+  claim if old @reserved is some(batch) {
+    @left_on(batch.day) == (old self).left_on(batch.day) - batch.size
+  }
+
+  batch = @reserved else panic("a batch is reserved")
+  var pool = @pool_on(batch.day)
+  runs = pool.draw(@counter, batch.size)
+  end = runs[runs.size - 1].last
+
+  @counter = if end == last_sequence { 1 } else { end + 1 }
+  @unused[batch.day] = pool
+  @reserved = none
+}
+
+pub fn Originator.release(edit self) {
+  claim identical(self, Originator { ..old self, reserved: none })
+
+  @reserved = none
+}

@@ -1,0 +1,53 @@
+fn january(day: Int) -> Date { Date.of(2027, 1, day) else panic("that's a date") }
+
+fn acme() -> Originator { Originator.new("12345678", "Acme") }
+
+fn Originator.send(edit self, day: Int, size: BatchSize) -> List<(Int, Int)> {
+  @reserve(Batch { day: january(day), size })
+  runs = @reserved_runs()
+  @record()
+  runs.map(run => (Int(run.first), Int(run.last)))
+}
+
+test "the counter carries on from batch to batch, and from day to day" {
+  var sender = acme()
+  expect sender.send(7, 3) == [(1, 3)]
+  expect sender.send(7, 2) == [(4, 5)]
+  expect sender.send(8, 1) == [(6, 6)]
+  expect sender.left_on(january(7)) == 9_999_994
+  expect sender.left_on(january(8)) == 9_999_998
+}
+
+test "an abandoned batch's numbers are issued again" {
+  var sender = acme()
+  sender.reserve(Batch { day: january(7), size: 5 })
+  sender.release()
+  expect sender.send(7, 2) == [(1, 2)]
+}
+
+test "a wrap skips that day's numbers, and no other day's" {
+  var sender = acme()
+  expect sender.send(7, 10) == [(1, 10)]
+  expect sender.send(8, 9_999_987) == [(11, 9_999_997)]
+  expect sender.send(7, 5) == [(9_999_998, 9_999_999), (11, 13)]
+}
+
+test "a batch that ends on the last number leaves the counter at the first" {
+  var sender = acme()
+  expect sender.send(7, 9_999_999) == [(1, 9_999_999)]
+  expect sender.send(8, 1) == [(1, 1)]
+}
+
+test "a batch that doesn't fit is refused, and one that just fits isn't" {
+  var sender = acme()
+  expect sender.send(7, 10_000_000) fails TooLarge { left: 9_999_999 }
+  _ = sender.send(7, 9_999_990)
+  expect sender.send(7, each(10, Int.max_value())) fails TooLarge { left: 9 }
+  expect sender.send(7, 9) == [(9_999_991, 9_999_999)]
+  expect sender.send(7, 1) fails TooLarge { left: 0 }
+}
+
+test "a name can't be blank, or act on the terminal" {
+  expect is_name("Café Müller & Co")
+  expect not is_name(each("", "  ", "a\nb", "\u{1b}[2J"))
+}

@@ -1,4 +1,5 @@
 // An originator's counter, what it has used on each settlement day, and its reserved batch.
+import json { Json }
 import time { Date }
 import ./pool { BatchSize, Pool, Run, Sequence, last_sequence, steps, times_in, total }
 import ./trace_number { Prefix }
@@ -34,8 +35,10 @@ pub type Originator {
     }
   }
 
-fn left_in(unused: Map<Date, Pool>, day: Date) -> Int {
-  if unused.get(day) is some(pool) { pool.size() } else { last_sequence }
+pub Originator is Json { is_saved = true }
+
+spec fn left_in(unused: Map<Date, Pool>, day: Date) -> Int {
+  if unused.get(day) is some(pool) { total(pool.runs) } else { last_sequence }
 }
 
 pub spec fn Originator.has_used(self, day: Date, number: Int) -> Bool {
@@ -50,7 +53,7 @@ pub fn Originator.new(prefix: Prefix, name: Name) -> Originator {
 }
 
 // How many numbers aren't in a recorded batch of this day.
-pub fn Originator.left_on(self, day: Date) -> Int { left_in(@unused, day) }
+pub fn Originator.left_on(self, day: Date) -> Int { @pool_on(day).size() }
 
 fn Originator.pool_on(self, day: Date) -> Pool { @unused.get(day) else Pool.full() }
 

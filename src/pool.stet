@@ -1,5 +1,6 @@
 // The sequence numbers that an originator hasn't used on one day, and how a batch is drawn from
 // them. Numbers are kept as runs, so a batch of millions costs no more than a batch of one.
+import json { Json }
 
 pub const last_sequence = 9_999_999
 
@@ -34,9 +35,9 @@ spec fn comes_before(run: Run, others: [Run], counter: Int) -> Bool {
 }
 
 pub type Pool { pub readonly runs: List<Run> }
-  claim every i in 0..@runs.size {
-    every j in 0..i { @runs[j].last < @runs[i].first }
-  }
+  claim every i in 1..@runs.size { @runs[i - 1].last < @runs[i].first }
+
+pub Pool is Json
 
 // The pool of a day on which nothing has been sent.
 pub fn Pool.full() -> Pool {

@@ -15,12 +15,22 @@ fn Choice.line(self) -> Text { "{@key.pad_end(8)}  {@label}" }
 pub fn tell(line: Str) { io.write_stdout("{line}\n") }
 
 // Returns the answer, without the spaces around it.
-pub fn ask(question: Str) -> Text {
+fn ask(question: Str) -> Text {
   loop {
     tell(question)
     line = io.read_stdin_line(system.no_limit) else fail Gone {}
     if line.utf8() is some(answer) { return unicode.trim(answer) }
     tell("That isn't UTF-8 text.")
+  }
+}
+
+// Asks until `parse` accepts the answer. Returns none if the clerk gives a blank answer.
+pub fn ask_for<T: Owned>(subject: Str, hint: Str, parse: fn(Str) -> T?) -> T? {
+  loop {
+    answer = ask("{subject} (blank to go back):")
+    if answer.is_empty() { return none }
+    if parse(answer) is some(value) { return value }
+    tell(hint)
   }
 }
 
@@ -37,5 +47,16 @@ pub fn choose(title: Str, choices: [Choice]) -> Size {
     }
 
     tell("Type the first word of one of the menu's lines.")
+  }
+}
+
+// There's no default, so that a stray Enter decides nothing.
+pub fn confirm(question: Str) -> Bool {
+  loop {
+    match ask("{question} [y/n]").lower_ascii() {
+      "y" | "yes" => return true
+      "n" | "no" => return false
+      else => tell("Type y or n.")
+    }
   }
 }

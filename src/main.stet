@@ -3,16 +3,20 @@ import cli
 import io
 import settings
 import system
+import time { Date }
+import zone
 import ./clerk { Gone }
+import ./issuing { Calendar, StillReserved }
 import ./session
-import ./store { Store }
+import ./store { Damaged, Store }
 
 // Issues trace numbers for batches of payments.
 data Options {
   data: cli.File?,  // keep the state in this folder, instead of ~/.local/share/trace-numbers
+  day: Date?,       // issue numbers for this settlement day, instead of today
 }
 
-Options is cli.Cli { data as "--data FOLDER" }
+Options is cli.Cli { data as "--data FOLDER", day as "--day YYYY-MM-DD" }
 
 // The default doesn't depend on the working folder, where a clerk could find a second set of
 // counters just by starting the program from somewhere else.
@@ -23,6 +27,10 @@ fn data_folder(options: Options) -> Path {
     else fail settings.invalid("HOME", "it isn't set, so name a folder with --data")
 }
 
+fn calendar_for(options: Options) -> Calendar {
+  if options.day is some(day) { :fixed(day) } else { :local(zone.local(system.time_zone())) }
+}
+
 fn report(exit_code: u8, message: Str) -> u8 {
   io.report(exit_code, "trace-numbers: {system.unquoted_line(message)}")
 }
@@ -30,10 +38,15 @@ fn report(exit_code: u8, message: Str) -> u8 {
 fn main() -> u8 {
   options = cli.read<Options>("trace-numbers") catch e { return cli.report(e) }
   folder = data_folder(options) catch e { return report(2, "{e}") }
+  calendar = calendar_for(options) catch e { return report(2, "{e}") }
 
-  session.run(Store.open(folder)) catch e {
+  session.run(Store.open(folder), calendar) catch e {
     return match e {
       Gone(_) => 0
+      StillReserved(batch) => {
+        report(1, "the batch is still reserved. Pick {batch.prefix} again to record or abandon it")
+      }
+      Damaged(problem) => report(1, "{problem}")
       io.Error(problem) => report(1, "{problem}")
     }
   }

@@ -1,5 +1,5 @@
 // These tests run the real main on a simulated machine.
-import server/scenarios { CommandResult, read_file, run_command, set_disk_fault }
+import server/scenarios { CommandResult, read_file, run_command, set_disk_fault, write_file }
 
 const acme_file = "data/12345678/originator.json"
 
@@ -12,7 +12,23 @@ fn with_acme(scene: fn()) {
   })
 }
 
-fn run_session(input: [u8]) -> CommandResult { run_command("--data data", input: input) }
+fn arguments(day: Int = 7) -> Text { "--data data --day 2027-01-{day.zero_pad(2)}" }
+
+fn run_session(input: [u8], day: Int = 7) -> CommandResult {
+  run_command(arguments(day), input: input)
+}
+
+// The lines that show Acme's trace numbers.
+fn runs_in(output: Str) -> List<Text> {
+  lines: List<Text> = output.lines().map(line => "{line.trim()}")
+  lines.filter(line => line.starts_with("12345678") and line.get(8) != ' ')
+}
+
+fn send(size: Int, day: Int = 7) -> List<Text> {
+  result = run_session("12345678\n{size}\ny\n", day)
+  expect result.exit_code == 0
+  runs_in(result.stdout)
+}
 
 test "an originator that's added is in the next session's menu" with scenarios {
   with_acme(() => {
@@ -71,5 +87,77 @@ test "an originator that can't be saved is an error" with scenarios {
     result = run_session("add\n12345678\nAcme\n")
     expect result.exit_code == 1 and result.stderr.contains(acme_file)
     expect not result.stdout.contains("Added")
+  })
+}
+
+test "a batch is shown and recorded, and the next session carries on from it" with scenarios {
+  with_acme(() => {
+    expected = """
+      Your choice:
+      Acme has 9,999,999 numbers left for 2027-01-07.
+      Batch size (blank to go back):
+      Reserved 3 numbers for Acme, settling on 2027-01-07:
+        123456780000001 to 123456780000003
+      Record this batch as sent? No abandons it. [y/n]
+      Recorded 3 numbers as sent.
+      Originator:
+      """
+    expect run_session("12345678\n3\ny\n").stdout.contains(expected)
+    expect send(1) == ["123456780000004"]
+  })
+}
+
+test "an abandoned batch's numbers are issued again" with scenarios {
+  with_acme(() => {
+    output = run_session("12345678\n3\n\nmaybe\nNo\n").stdout
+    expect output.count("Type y or n.") == 2
+    expect output.contains("Abandoned the batch, and released 3 numbers.")
+    expect send(2) == ["123456780000001 to 123456780000002"]
+  })
+}
+
+test "the sequence wraps, and skips the numbers used that day" with scenarios {
+  with_acme(() => {
+    _ = send(10)
+    _ = send(9_999_988, day: 8)
+    expect send(4) == ["123456789999999", "123456780000011 to 123456780000013"]
+  })
+}
+
+test "each originator has its own numbers" with scenarios {
+  with_acme(() => {
+    output = run_session("add\n00000042\nBolt\n00000042\n1\ny\n").stdout
+    expect output.contains("\n  000000420000001\n")
+    expect send(1) == ["123456780000001"]
+  })
+}
+
+test "a batch that's too large is refused, and changes nothing" with scenarios {
+  with_acme(() => {
+    _ = send(9_999_997)
+    before = read_file(acme_file)
+    output = run_session("12345678\n3\n").stdout
+    expect output.contains("Refused: that's more than the 2 numbers left for 2027-01-07.")
+    expect runs_in(output).is_empty() and read_file(acme_file) == before
+    expect send(2) == ["123456789999998 to 123456789999999"]
+  })
+}
+
+test "a size that isn't a count is asked for again" with scenarios {
+  with_acme(() => {
+    output = run_session("12345678\n0\n-1\n1.5\nten\n99999999999999999999\n\n").stdout
+    expect output.count("A batch size is a whole number") == 5 and runs_in(output).is_empty()
+  })
+}
+
+test "a batch with no answer stays reserved for its own day" (is_sent: Bool) with scenarios {
+  with_acme(() => {
+    left = run_session("12345678\n3\n")
+    expect left.exit_code == 1 and left.stderr.contains("the batch is still reserved")
+
+    output = run_session(if is_sent { "12345678\ny\n" } else { "12345678\nn\n" }, day: 8).stdout
+    expect output.contains("Acme (batch reserved)") and output.contains("settling on 2027-01-07")
+    expect runs_in(output) == ["123456780000001 to 123456780000003"]
+    expect send(9_999_997).is_empty() == is_sent
   })
 }

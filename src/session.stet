@@ -1,10 +1,14 @@
-// A clerk's session: the menu, and what each of its choices does.
+// A clerk's session: the menu of originators, and adding one.
 import ./clerk { Choice, tell }
+import ./issuing { Calendar }
 import ./originator { Name }
-import ./store { AlreadyAdded, Damaged, Store }
+import ./store { AlreadyAdded, Store }
 import ./trace_number { Prefix }
 
-pub fn run(data: Store) {
+const prefix_hint = "A prefix is exactly eight digits."
+const name_hint = "A name can't have control characters."
+
+pub fn run(data: Store, calendar: Calendar) {
   loop {
     prefixes = data.prefixes()
     var choices = prefixes.map(prefix => Choice { key: prefix, label: describe(data, prefix) })
@@ -13,7 +17,7 @@ pub fn run(data: Store) {
 
     index = clerk.choose("Originator", choices)
     if index < prefixes.size {
-      tell(describe(data, prefixes[index]))
+      issuing.serve(data, prefixes[index], calendar)
     } else if index == prefixes.size {
       add_originator(data)
     } else {
@@ -25,31 +29,16 @@ pub fn run(data: Store) {
 // One originator's bad file doesn't hold up the others. Picking it says what's wrong.
 fn describe(data: Store, prefix: Prefix) -> Text {
   originator = data.load(prefix) catch _ { return "(its file can't be read)" }
-  originator.name
+  if originator.reserved is none { originator.name } else { "{originator.name} (batch reserved)" }
 }
 
 fn add_originator(data: Store) {
-  prefix = ask_until_valid("Routing prefix", "A prefix is exactly eight digits.", typed => {
-    Prefix.of(typed)
-  }) else return
-
-  name = ask_until_valid("Name", "A name can't have control characters.", typed => {
-    Name.of(typed)
-  }) else return
+  prefix = clerk.ask_for("Routing prefix", prefix_hint, typed => Prefix.of(typed)) else return
+  name = clerk.ask_for("Name", name_hint, typed => Name.of(typed)) else return
 
   data.add(prefix, name) catch AlreadyAdded {} {
     return tell("Not added: there's already an originator with the prefix {prefix}.")
   }
 
   tell("Added {name}, with the prefix {prefix}.")
-}
-
-// Returns none if the clerk gives a blank answer, to go back to the menu.
-fn ask_until_valid<T: Owned>(subject: Str, hint: Str, parse: fn(Str) -> T?) -> T? {
-  loop {
-    answer = clerk.ask("{subject} (blank to go back):")
-    if answer.is_empty() { return none }
-    if parse(answer) is some(value) { return value }
-    tell(hint)
-  }
 }

@@ -2,12 +2,13 @@
 // holds all of its state and is only ever replaced whole.
 import io
 import json
-import ./originator { Name, Originator }
+import ./originator { Batch, Name, Originator }
 import ./trace_number { Prefix }
 
 pub type Store { folder: Path }
 
 pub data AlreadyAdded {}
+pub data InUse {}
 
 // A file that can't be trusted. It's never replaced, since that would forget used numbers.
 pub data Damaged { file: Text, reason: Text }
@@ -60,4 +61,86 @@ pub fn Store.load(self, prefix: Prefix) -> Originator {
   }
 
   originator
+}
+
+// An originator that no other session can change while this value lasts.
+pub unique type Locked { pub readonly originator: Originator, file: Path, lock: io.Lock }
+
+pub fn Store.lock(self, prefix: Prefix) -> Locked {
+  claim before Store.load(_, _) { io.lock returned _ }
+  claim if succeeds { result.originator.prefix == prefix }
+
+  lock = io.lock("{@folder_of(prefix)}/", wait: 0s) catch io.Error { reason: :busy, .. } {
+    fail InUse {}
+  }
+
+  Locked { originator: @load(prefix), file: @file_of(prefix), lock }
+}
+
+fn save(file: Path, originator: Originator) {
+  claim if succeeds {
+    any io.save(path, contents, durable) returned _ {
+      path == file and contents == encode(originator).bytes and durable
+    }
+  }
+
+  io.save(file, encode(originator))
+}
+
+// A batch whose reservation is safely on disk, so that its numbers may be shown. It keeps the
+// originator locked, or another session could abandon a batch that this one goes on to send.
+pub unique type Reservation { pub readonly locked: Locked } must finish
+  claim @locked.originator.reserved is not none
+
+pub fn Locked.reserve(take self, batch: Batch) -> Reservation {
+  proved require @originator.reserved is none
+  claim if succeeds {
+    result.locked.originator.reserved == batch
+      and any save(_, saved) returned _ { identical(saved, result.locked.originator) }
+  }
+
+  claim if batch.size > (old @originator).left_on(batch.day) { fails and save never called }
+
+  @originator.reserve(batch)
+  save(@file, @originator)
+  Reservation { locked: self }
+}
+
+// Takes up a batch that an earlier session left reserved. That session may have been killed before
+// its save was synced, so the batch is saved again.
+pub fn Locked.resume(take self) -> Reservation {
+  proved require @originator.reserved is not none
+  claim if succeeds {
+    identical(result.locked.originator, old @originator)
+      and any save(_, saved) returned _ { identical(saved, result.locked.originator) }
+  }
+
+  save(@file, @originator)
+  Reservation { locked: self }
+}
+
+pub fn Reservation.batch(self) -> Batch {
+  @locked.originator.reserved else panic("a Reservation has a batch")
+}
+
+pub fn Reservation.record(take self) {
+  Reservation { locked } = take self
+  var originator = take locked.originator
+  originator.record()
+  save(locked.file, originator)
+}
+
+pub fn Reservation.release(take self) {
+  Reservation { locked } = take self
+  var originator = take locked.originator
+  originator.release()
+  save(locked.file, originator)
+}
+
+// Leaves the batch reserved on disk, as a crash would, for a later session to record or release.
+pub fn Reservation.postpone(take self) {
+  claim never uses files
+
+  Reservation { locked } = take self
+  _ = take locked
 }

@@ -1,5 +1,9 @@
 // These tests run the real main on a simulated machine.
-import server/scenarios { CommandResult, read_file, run_command, set_disk_fault, write_file }
+import tasks
+import server/scenarios {
+  CommandResult, HostProcess, becomes_true, check_all_or_nothing, power_loss, read_file,
+  run_command, set_disk_fault, start_command, write_file,
+}
 
 const acme_file = "data/12345678/originator.json"
 
@@ -159,5 +163,145 @@ test "a batch with no answer stays reserved for its own day" (is_sent: Bool) wit
     expect output.contains("Acme (batch reserved)") and output.contains("settling on 2027-01-07")
     expect runs_in(output) == ["123456780000001 to 123456780000003"]
     expect send(9_999_997).is_empty() == is_sent
+  })
+}
+
+// Types at a running session, and waits for it to print the text.
+fn answer(session: HostProcess, typed: Str, expected: Str) {
+  seen = session.stdout().size
+  session.type_text(typed)
+  expect becomes_true(5s, () => session.stdout()[seen..].contains(expected))
+}
+
+test "a second clerk can't touch an open batch, but can serve another originator" with scenarios {
+  with_acme(() => {
+    first = start_command(arguments())
+    answer(first, "12345678\n3\n", "[y/n]")
+
+    output = run_session("12345678\nadd\n00000042\nBolt\n00000042\n1\ny\n").stdout
+    expect output.contains("Another session is working on 12345678.")
+    expect runs_in(output).is_empty() and output.contains("Recorded 1 number as sent.")
+
+    // The first clerk is back at the menu, which holds nobody up.
+    answer(first, "y\n", "Your choice:")
+    expect send(1) == ["123456780000004"]
+    answer(first, "12345678\n1\n", "123456780000005")
+  })
+}
+
+test "clerks who work at once never get the same number" with scenarios {
+  with_acme(() => {
+    var issued = List<Text>()
+    simulate(only: [], () => {
+      for runs in tasks.map_index(3, _ => send(1)) { issued.extend(runs) }
+    })
+
+    issued.extend(send(1))
+    expect issued.size >= 2
+    expect issued.sorted() == List.filled_by(issued.size, at => "12345678000000{at + 1}")
+  })
+}
+
+test "two clerks can't both add one prefix" with scenarios {
+  on_new_machine(() => {
+    outputs = simulate(only: [], () => {
+      tasks.map_index(2, _ => run_session("add\n12345678\nAcme\n").stdout)
+    })
+
+    expect outputs.count(output => output.contains("Added Acme")) == 1
+  })
+}
+
+test "whatever fails, adding an originator is all or nothing" with scenarios {
+  on_new_machine(() => {
+    check_all_or_nothing(arguments(), input: "add\n12345678\nAcme\n", reads: [arguments()])
+  })
+}
+
+// Records the reserved batch if there is one, and returns its numbers. Otherwise the "y" is
+// rejected as a batch size.
+fn record_reserved() -> List<Text> {
+  result = run_session("12345678\ny\n")
+  expect result.exit_code == 0
+  runs_in(result.stdout)
+}
+
+const wrapped_batch: List<Text> = ["123456789999999", "123456780000001 to 123456780000002"]
+
+test "whatever fails, numbers that were shown aren't issued again" with scenarios {
+  with_acme(() => {
+    _ = send(9_999_998, day: 6)
+    output = simulate(() => run_session("12345678\n3\ny\n")).stdout
+    resumed = record_reserved()
+    expect resumed.is_empty() or resumed == wrapped_batch
+    expect resumed.is_empty() or not output.contains("Recorded")
+
+    power_loss()
+    next = send(1)
+    was_shown = not runs_in(output).is_empty() or not resumed.is_empty()
+    expect next == if was_shown { ["123456780000003"] } else { ["123456789999999"] }
+  })
+}
+
+test "whatever fails, an abandoned batch is released in full or stays reserved" with scenarios {
+  with_acme(() => {
+    _ = send(9_999_998, day: 6)
+    output = simulate(() => run_session("12345678\n3\nn\n")).stdout
+    resumed = runs_in(run_session("12345678\nn\n").stdout)
+    expect resumed.is_empty() or (resumed == wrapped_batch and not output.contains("Abandoned"))
+    expect send(3) == wrapped_batch
+  })
+}
+
+test "a batch that's shown again after a crash survives a power cut" with scenarios {
+  with_acme(() => {
+    _ = simulate(() => run_session("12345678\n3\n"))
+    shown = runs_in(run_session("12345678\n").stdout)
+    power_loss()
+    expect record_reserved() == shown
+  })
+}
+
+test "a batch isn't recorded if its numbers couldn't be shown" with scenarios {
+  with_acme(() => {
+    session = start_command(arguments())
+    answer(session, "12345678\n", "Batch size")
+    session.close_output()
+    session.type_text("3\ny\n")
+    expect session.wait_for_exit(5s) == 1
+    expect record_reserved() == ["123456780000001 to 123456780000003"]
+  })
+}
+
+const saved_state = `{"prefix":"12345678","name":"Acme","counter":8,`
+  + `"reserved":{"day":"2027-01-07","size":3},`
+  + `"unused":{"2027-01-07":{"runs":[{"first":2,"last":4},{"first":7,"last":8}]}}}`
+
+// A reserved batch's numbers are worked out from the file, so later versions have to agree on them.
+test "a saved reservation keeps its numbers" with scenarios {
+  with_acme(() => {
+    write_file(acme_file, saved_state)
+    expect record_reserved() == ["123456780000008", "123456780000002 to 123456780000003"]
+  })
+}
+
+test "a damaged file issues nothing, and is left as it is" with scenarios {
+  damaged = each(
+    "",
+    "{saved_state[..60]}",
+    saved_state.replace(`"first":7`, `"first":4`),
+    saved_state.replace(`"first":7`, `"first":9`),
+    saved_state.replace(`"size":3`, `"size":6`),
+    saved_state.replace(`"counter":8`, `"counter":10000000`),
+    saved_state.replace("12345678", "87654321"),
+    saved_state.replace("unused", "unusex"),
+    saved_state.replace("reserved", "reservex"),
+  )
+  with_acme(() => {
+    write_file(acme_file, damaged)
+    result = run_session("add\n12345678\nAcme\n12345678\ny\n")
+    expect result.stdout.contains("12345678  (its file can't be read)")
+    expect result.exit_code == 1 and result.stderr.contains("originator.json is damaged")
+    expect runs_in(result.stdout).is_empty() and read_file(acme_file) == damaged
   })
 }

@@ -43,6 +43,7 @@ pub fn Store.add(self, prefix: Prefix, name: Name) {
   io.make_folders(@folder_of(prefix))
   contents = encode(Originator.new(prefix, name))
   io.save_new(@file_of(prefix), contents) catch io.Error { reason: :exists, .. } {
+    io.sync_parent(@file_of(prefix))  // Whoever added it may have stopped before syncing it.
     fail AlreadyAdded {}
   }
 }
@@ -68,13 +69,22 @@ pub unique type Locked { pub readonly originator: Originator, file: Path, lock: 
 
 pub fn Store.lock(self, prefix: Prefix) -> Locked {
   claim before Store.load(_, _) { io.lock returned _ }
-  claim if succeeds { result.originator.prefix == prefix }
+  claim if succeeds {
+    result.originator.prefix == prefix
+      and (any Store.load(_, _) returned loaded { identical(loaded, result.originator) })
+      and (any save(_, saved) returned _ { identical(saved, result.originator) })
+  }
 
   lock = io.lock("{@folder_of(prefix)}/", wait: 0s) catch io.Error { reason: :busy, .. } {
     fail InUse {}
   }
 
-  Locked { originator: @load(prefix), file: @file_of(prefix), lock }
+  // The last session's save may never have been synced. Saving again keeps a power cut from undoing
+  // what this session tells the clerk.
+  originator = @load(prefix)
+  file = @file_of(prefix)
+  save(file, originator)
+  Locked { originator, file, lock }
 }
 
 fn save(file: Path, originator: Originator) {
@@ -106,16 +116,11 @@ pub fn Locked.reserve(take self, batch: Batch) -> Reservation {
   Reservation { locked: self }
 }
 
-// Takes up a batch that an earlier session left reserved. That session may have been killed before
-// its save was synced, so the batch is saved again.
+// Takes up a batch that an earlier session left reserved.
 pub fn Locked.resume(take self) -> Reservation {
   proved require @originator.reserved is not none
-  claim if succeeds {
-    identical(result.locked.originator, old @originator)
-      and any save(_, saved) returned _ { identical(saved, result.locked.originator) }
-  }
+  claim identical(result.locked.originator, old @originator)
 
-  save(@file, @originator)
   Reservation { locked: self }
 }
 

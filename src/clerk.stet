@@ -1,12 +1,14 @@
-// How the program talks to the clerk.
+// How the program talks to the clerk. On a terminal, questions have a menu and a line editor.
+// Anywhere else, each question is a line of output, and each answer is a line of input.
+// A question fails with Interrupted if the clerk leaves without answering it.
 import io
+import screen_io { Interrupted, ScreenIo }
 import system
+import terminal { NoTerminal }
 import unicode
+import extra/prompt
 
-// The clerk has left without answering.
-pub data Gone {}
-
-// One line of a menu. The clerk picks it by typing its key.
+// One line of a menu. The clerk can pick it by typing its key.
 pub data Choice { key: Text, label: Text }
 
 fn Choice.line(self) -> Text { "{@key.pad_end(8)}  {@label}" }
@@ -14,20 +16,12 @@ fn Choice.line(self) -> Text { "{@key.pad_end(8)}  {@label}" }
 // Fails if the line can't be written, so that nobody is asked about numbers that weren't shown.
 pub fn tell(line: Str) { io.write_stdout("{line}\n") }
 
-// Returns the answer, without the spaces around it.
-fn ask(question: Str) -> Text {
-  loop {
-    tell(question)
-    line = io.read_stdin_line(system.no_limit) else fail Gone {}
-    if line.utf8() is some(answer) { return unicode.trim(answer) }
-    tell("That isn't UTF-8 text.")
-  }
-}
-
 // Asks until `parse` accepts the answer. Returns none if the clerk gives a blank answer.
 pub fn ask_for<T: Owned>(subject: Str, hint: Str, parse: fn(Str) -> T?) -> T? {
+  question = "{subject} (blank to go back):"
   loop {
-    answer = ask("{subject} (blank to go back):")
+    answer = on_terminal(screen => with ScreenIo = screen { edit_line(question) })
+      else read_answer(question)
     if answer.is_empty() { return none }
     if parse(answer) is some(value) { return value }
     tell(hint)
@@ -38,10 +32,51 @@ pub fn ask_for<T: Owned>(subject: Str, hint: Str, parse: fn(Str) -> T?) -> T? {
 pub fn choose(title: Str, choices: [Choice]) -> Size {
   claim if succeeds { result < choices.size }
 
+  on_terminal(screen => with ScreenIo = screen { select(title, choices) })
+    else read_choice(title, choices)
+}
+
+// There's no default, so that a stray Enter decides nothing.
+pub fn confirm(question: Str) -> Bool {
+  on_terminal(screen => with ScreenIo = screen { prompt.confirm(question, none) })
+    else read_yes_or_no(question)
+}
+
+// Returns none, without asking, unless the clerk is at a terminal that can be drawn on. With
+// redirected output, a question that's drawn on the terminal would be about numbers that aren't.
+fn on_terminal<T: Owned>(ask: fn(terminal.PromptIo) -> T fails Interrupted) -> T? {
+  if not Terminal.is_terminal(:input) or not Terminal.is_terminal(:output) { return none }
+
+  terminal.prompt(ask) catch NoTerminal(_) { return none }
+}
+
+fn edit_line(question: Str) -> Text {
+  var input = prompt.Input.new("{question} ", [])
+  :text(answer) = input.read() else fail Interrupted {}
+  unicode.trim(answer)
+}
+
+fn select(title: Str, choices: [Choice]) -> Size {
+  var menu = prompt.Menu.new(title, choices.map(choice => choice.line()))
+  menu.select() else fail Interrupted {}
+}
+
+fn read_answer(question: Str) -> Text {
+  loop {
+    tell(question)
+    line = io.read_stdin_line(system.no_limit) else fail Interrupted {}
+    if line.utf8() is some(answer) { return unicode.trim(answer) }
+    tell("That isn't UTF-8 text.")
+  }
+}
+
+fn read_choice(title: Str, choices: [Choice]) -> Size {
+  claim if succeeds { result < choices.size }
+
   tell("{title}:")
   for choice in choices { tell("  {choice.line()}") }
   loop {
-    answer = ask("Your choice:")
+    answer = read_answer("Your choice:")
     if choices.find_where(choice => choice.key.equals_no_case_ascii(answer)) is some(index) {
       return index
     }
@@ -50,10 +85,9 @@ pub fn choose(title: Str, choices: [Choice]) -> Size {
   }
 }
 
-// There's no default, so that a stray Enter decides nothing.
-pub fn confirm(question: Str) -> Bool {
+fn read_yes_or_no(question: Str) -> Bool {
   loop {
-    match ask("{question} [y/n]").lower_ascii() {
+    match read_answer("{question} [y/n]").lower_ascii() {
       "y" | "yes" => return true
       "n" | "no" => return false
       else => tell("Type y or n.")

@@ -1,7 +1,8 @@
 // What happens when a clerk picks an originator: a batch is reserved, shown, and then settled.
+import screen_io { Interrupted }
 import time { Date }
 import zone { Zone }
-import ./clerk { Gone, tell }
+import ./clerk { tell }
 import ./originator { Batch, TooLarge }
 import ./pool { BatchSize, Run }
 import ./store { InUse, Locked, Reservation, Store }
@@ -62,7 +63,7 @@ fn settle(take reservation: Reservation) {
     clerk.confirm("Record this batch as sent? No abandons it.")
   } catch e {
     reservation.postpone()
-    if e is Gone(_) { fail StillReserved { prefix } }
+    if e is Interrupted(_) { fail StillReserved { prefix } }
     fail e
   }
 

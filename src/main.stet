@@ -1,11 +1,11 @@
 // Reads the command line, runs a clerk's session, and turns how it ended into an exit code.
 import cli
 import io
+import screen_io { Interrupted }
 import settings
 import system
 import time { Date }
 import zone
-import ./clerk { Gone }
 import ./issuing { Calendar, StillReserved }
 import ./session
 import ./store { Damaged, Store }
@@ -42,10 +42,11 @@ fn main() -> u8 {
 
   session.run(Store.open(folder), calendar) catch e {
     return match e {
-      Gone(_) => 0
+      Interrupted(_) => 0
       StillReserved(batch) => {
         report(1, "the batch is still reserved. Pick {batch.prefix} again to record or abandon it")
       }
+      system.FsError(problem) => report(1, "the terminal failed: {problem}")
       Damaged(problem) => report(1, "{problem}")
       io.Error(problem) => report(1, "{problem}")
     }

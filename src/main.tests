@@ -1,5 +1,6 @@
 // These tests run the real main on a simulated machine.
 import tasks
+import extra/tui
 import server/scenarios {
   CommandResult, HostProcess, becomes_true, check_all_or_nothing, power_loss, read_file,
   run_command, set_disk_fault, start_command, write_file,
@@ -303,5 +304,57 @@ test "a damaged file issues nothing, and is left as it is" with scenarios {
     expect result.stdout.contains("12345678  (its file can't be read)")
     expect result.exit_code == 1 and result.stderr.contains("originator.json is damaged")
     expect runs_in(result.stdout).is_empty() and read_file(acme_file) == damaged
+  })
+}
+
+fn screen(session: HostProcess) -> Text {
+  var pane = tui.Pane.new(80, 24, 0)
+  _ = pane.push(session.terminal_output().bytes)
+  pane.frame(0).text()
+}
+
+// Types the keys at a terminal, and waits for the screen to show the text.
+fn press(session: HostProcess, keys: Str, expected: Str) {
+  session.type_text(keys)
+  expect becomes_true(5s, () => screen(session).contains(expected))
+}
+
+fn start_on_terminal() -> HostProcess {
+  session = start_command(arguments(), has_terminal: true)
+  press(session, "", "Close the program")
+  session
+}
+
+test "on a terminal, a clerk picks from the menu, and abandons or records" with scenarios {
+  with_acme(() => {
+    session = start_on_terminal()
+    press(session, "\r", "Batch size")
+    press(session, "3\r", "123456780000001 to 123456780000003")
+    press(session, "n\r", "Abandoned")
+    press(session, "acme\r", "Batch size")
+    press(session, "2\r", "123456780000001 to 123456780000002")
+    press(session, "\ry\r", "Recorded 2 numbers")
+    session.type_text("quit\r")
+    expect session.wait_for_exit(5s) == 0
+    expect send(1) == ["123456780000003"]
+  })
+}
+
+test "Ctrl-C or Ctrl-D at the last question leaves the batch reserved" with scenarios {
+  key = each("\u{3}", "\u{4}")
+  with_acme(() => {
+    session = start_on_terminal()
+    press(session, "\r3\r", "Record this batch")
+    press(session, key, "the batch is still reserved")
+    expect session.wait_for_exit(5s) == 1
+    expect record_reserved() == ["123456780000001 to 123456780000003"]
+  })
+}
+
+test "a terminal that can't be drawn on gets plain lines" with scenarios {
+  with_acme(() => {
+    session = start_command("TERM=dumb {arguments()}", has_terminal: true)
+    press(session, "", "Your choice:")
+    press(session, "12345678\r1\ry\r", "Recorded 1 number")
   })
 }

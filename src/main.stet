@@ -6,9 +6,14 @@ import settings
 import system
 import time { Date }
 import zone
+import ./clerk
 import ./issuing { Calendar, StillReserved }
 import ./session
-import ./store { Damaged, Store }
+import ./store { Damaged, Reservation, Store }
+
+// Only a clerk's answer settles a batch. No error or interruption does.
+claim before Reservation.record(_) { last clerk.confirm returned true }
+claim before Reservation.release(_) { last clerk.confirm returned false }
 
 // Issues trace numbers for batches of payments.
 data Options {

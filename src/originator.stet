@@ -82,24 +82,23 @@ pub fn Originator.reserved_runs(self) -> List<Run> {
   pool.draw(@counter, batch.size)
 }
 
-pub fn Originator.record(edit self) {
-  proved require @reserved is not none
-  claim @reserved is none
-
-  // All of the batch's numbers are now used on its day, and nothing else has changed on any day.
-  claim if old @reserved is some(batch) {
-    every day: Date {
+// All of the batch's numbers are now used on its day, and no other number is, on any day.
+pub spec fn Originator.is_recording_of(self, earlier: Originator) -> Bool {
+  @reserved is none
+    and earlier.reserved is some(batch)
+    and left_in(@unused, batch.day) == left_in(earlier.unused, batch.day) - batch.size
+    and every day: Date {
       every number: Sequence {
         @has_used(day, number)
-          == ((old self).has_used(day, number)
-            or (day == batch.day and times_in((old self).reserved_runs(), number) > 0))
+          == (earlier.has_used(day, number)
+            or (day == batch.day and times_in(earlier.reserved_runs(), number) > 0))
       }
     }
-  }
+}
 
-  claim if old @reserved is some(batch) {
-    @left_on(batch.day) == (old self).left_on(batch.day) - batch.size
-  }
+pub fn Originator.record(edit self) {
+  proved require @reserved is not none
+  claim @is_recording_of(old self)
 
   batch = @reserved else panic("a batch is reserved")
   var pool = @pool_on(batch.day)
@@ -111,8 +110,13 @@ pub fn Originator.record(edit self) {
   @reserved = none
 }
 
+// Everything is as it was before the batch was reserved.
+pub spec fn Originator.is_release_of(self, earlier: Originator) -> Bool {
+  identical(self, Originator { ..earlier, reserved: none })
+}
+
 pub fn Originator.release(edit self) {
-  claim identical(self, Originator { ..old self, reserved: none })
+  claim @is_release_of(old self)
 
   @reserved = none
 }

@@ -129,6 +129,9 @@ pub fn Reservation.batch(self) -> Batch {
 }
 
 pub fn Reservation.record(take self) {
+  claim before save(_, saved) { saved.is_recording_of(old @locked.originator) }
+  claim if succeeds { save returned _ }
+
   Reservation { locked } = take self
   var originator = take locked.originator
   originator.record()
@@ -136,6 +139,9 @@ pub fn Reservation.record(take self) {
 }
 
 pub fn Reservation.release(take self) {
+  claim before save(_, saved) { saved.is_release_of(old @locked.originator) }
+  claim if succeeds { save returned _ }
+
   Reservation { locked } = take self
   var originator = take locked.originator
   originator.release()

@@ -1,8 +1,9 @@
 // These tests run the real main on a simulated machine.
 import tasks
+import time
 import extra/tui
 import server/scenarios {
-  CommandResult, HostProcess, becomes_true, check_all_or_nothing, power_loss, read_file,
+  CommandResult, HostProcess, becomes_true, check_all_or_nothing, move_clock, power_loss, read_file,
   run_command, set_disk_fault, start_command, write_file,
 }
 
@@ -356,5 +357,93 @@ test "a terminal that can't be drawn on gets plain lines" with scenarios {
     session = start_command("TERM=dumb {arguments()}", has_terminal: true)
     press(session, "", "Your choice:")
     press(session, "12345678\r1\ry\r", "Recorded 1 number")
+  })
+}
+
+test "without --day, a batch settles on the local date when it's reserved" with scenarios {
+  with_acme(() => {
+    session = start_command("TZ=KIRI-14 --data data")
+    today = time.date(Clock.now() + 14h)
+    answer(session, "12345678\n", "left for {today}")
+
+    // The batch keeps its day, however long the clerk then takes to record it.
+    move_clock(24h)
+    tomorrow = today.plus_days(1) else panic("that's a date")
+    answer(session, "3\n", "settling on {tomorrow}")
+    move_clock(24h)
+    answer(session, "y\n", "Recorded")
+
+    output = run_command("--data data --day {tomorrow}", input: "12345678\n").stdout
+    expect output.contains("9,999,996 numbers left")
+  })
+}
+
+test "a bad day or time zone stops the program before it starts" with scenarios {
+  on_new_machine(() => {
+    result = run_command(each("--data data --day 2027-02-30", "TZ=Nowhere/Land --data data"))
+    expect result.exit_code == 2 and result.stdout == ""
+  })
+}
+
+type Verdict = sent | abandoned | unanswered
+type SmallSize = Int where 1 <= it <= 5
+data Visit { is_second_day: Bool, size: SmallSize, verdict: Verdict }
+type Visits = List<Visit> where it.size <= 12
+
+// Both days have just these numbers left, so that a few small batches wrap and use them up.
+const leftovers: List<Int> = [1, 2, 3, 4, 7, 500, 501, 9_999_997, 9_999_998, 9_999_999]
+
+fn nearly_used_up() -> Text {
+  runs = [(1, 4), (7, 7), (500, 501), (9_999_997, 9_999_999)].map(
+    ((first, last)) => "\{\"first\":{first},\"last\":{last}}"
+  )
+  day = `{"runs":[` + runs.join(",") + "]}"
+  `{"prefix":"12345678","name":"Acme","counter":500,"unused":`
+    + "\{\"2027-01-07\":{day},\"2027-01-08\":{day}}}"
+}
+
+fn numbers_in(output: Str) -> List<Int> {
+  var numbers = List<Int>()
+  for line in runs_in(output) {
+    first = line.first_bytes(15).to_int() else panic("a line starts with a number")
+    last = line.last_bytes(15).to_int() else panic("a line ends with a number")
+    for number in first..=last { numbers.push(number - 123_456_780_000_000) }
+  }
+
+  numbers
+}
+
+test "sessions agree with a plain list of used numbers" (visits: Visits) with scenarios {
+  with_acme(() => {
+    write_file(acme_file, nearly_used_up())
+    var used = List<(Int, Int)>(), latest = 499
+    for visit in visits {
+      day = if visit.is_second_day { 8 } else { 7 }
+      unused = leftovers.filter(number => not used.has((day, number)))
+      in_turn = unused.filter(n => n > latest) + unused.filter(n => n <= latest)
+      reply = match visit.verdict {
+        :sent => "y\n"
+        :abandoned => "n\n"
+        :unanswered => ""
+      }
+
+      output = run_session("12345678\n{visit.size}\n{reply}", day).stdout
+
+      if visit.size > unused.size {
+        expect output.contains("Refused") and numbers_in(output).is_empty()
+        continue
+      }
+
+      batch = in_turn[..visit.size]
+      expect numbers_in(output) == batch
+      if visit.verdict is :unanswered {
+        expect numbers_in(run_session("12345678\ny\n", day: 9).stdout) == batch
+      }
+
+      if visit.verdict is not :abandoned {
+        for number in batch { used.push((day, number)) }
+        latest = batch[batch.size - 1]
+      }
+    }
   })
 }

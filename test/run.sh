@@ -1,0 +1,55 @@
+#!/bin/sh
+# Runs the built program, $PROGRAM, at full size and on a real disk. It starts in an empty folder.
+set -eu
+
+# Runs a session on a day of January 2027, with the given lines as its input.
+session() {
+  day=$1
+  shift
+  printf '%s\n' "$@" | "$PROGRAM" --data data --day "2027-01-$day" > out
+}
+
+expect_text() {
+  grep -qF -- "$2" "$1" || { echo "expected '$2' in $1, but got: $(cat "$1")"; exit 1; }
+}
+
+wait_for_text() {
+  for _ in $(seq 300); do
+    if grep -qF -- "$2" "$1"; then return; fi
+    sleep 0.1
+  done
+  expect_text "$1" "$2"
+}
+
+# The largest batch wraps, and leaves nothing for that day.
+session 06 add 12345678 Acme 12345678 5 y
+session 07 12345678 10000000 12345678 9999999 y
+expect_text out "Refused: that's more than the 9,999,999 numbers left"
+expect_text out '123456780000006 to 123456789999999'
+expect_text out '123456780000001 to 123456780000005'
+session 07 12345678 1
+expect_text out "Refused: that's more than the 0 numbers left"
+
+# A session with an open batch keeps others out. Killing it frees the lock, but not the numbers.
+mkfifo keys
+: > first
+"$PROGRAM" --data data --day 2027-01-08 < keys > first &
+clerk=$!
+exec 3> keys
+printf '12345678\n2\n' >&3
+wait_for_text first '[y/n]'
+session 08 12345678
+expect_text out 'Another session is working on 12345678'
+kill -KILL "$clerk"
+wait "$clerk" 2> /dev/null || true
+exec 3>&-
+session 08 12345678 y 12345678 1 y
+expect_text out '123456780000006 to 123456780000007'
+expect_text out '  123456780000008'
+
+# A data folder that can't be made is an error.
+: > file
+code=0
+"$PROGRAM" --data file < /dev/null 2> err || code=$?
+[ "$code" = 1 ]
+expect_text err 'trace-numbers: "file"'

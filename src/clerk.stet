@@ -57,7 +57,7 @@ fn edit_line(question: Str) -> Text {
 }
 
 fn select(title: Str, choices: [Choice]) -> Size {
-  var menu = prompt.Menu.new(title, choices.map(choice => choice.line()))
+  var menu = prompt.Menu.new("{title}:", choices.map(choice => choice.line()))
   menu.select() else fail Interrupted {}
 }
 

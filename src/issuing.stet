@@ -60,7 +60,7 @@ fn settle(take reservation: Reservation) {
   prefix = copy reservation.locked.originator.prefix
   is_sent = {
     show(reservation)
-    clerk.confirm("Record this batch as sent? No abandons it.")
+    clerk.confirm("Record this batch as sent? (n abandons it)")
   } catch e {
     reservation.postpone()
     if e is Interrupted(_) { fail StillReserved { prefix } }

@@ -104,7 +104,7 @@ test "a batch is shown and recorded, and the next session carries on from it" wi
       Batch size (blank to go back):
       Reserved 3 numbers for Acme, settling on 2027-01-07:
         123456780000001 to 123456780000003
-      Record this batch as sent? No abandons it. [y/n]
+      Record this batch as sent? (n abandons it) [y/n]
       Recorded 3 numbers as sent.
       Originator:
       """

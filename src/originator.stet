@@ -1,7 +1,7 @@
 // An originator's counter, what it has used on each settlement day, and its reserved batch.
 import json { Json }
 import time { Date }
-import ./pool { BatchSize, Pool, Run, Sequence, last_sequence, steps, times_in, total }
+import ./pool { BatchSize, Pool, Run, Sequence, last_sequence, times_in, total }
 import ./trace_number { Prefix }
 
 pub type Name = Text where is_name(it), "must be printable text that isn't blank"
@@ -53,7 +53,11 @@ pub fn Originator.new(prefix: Prefix, name: Name) -> Originator {
 }
 
 // How many numbers aren't in a recorded batch of this day.
-pub fn Originator.left_on(self, day: Date) -> Int { @pool_on(day).size() }
+pub fn Originator.left_on(self, day: Date) -> Int {
+  claim result == left_in(@unused, day)
+
+  @pool_on(day).size()
+}
 
 fn Originator.pool_on(self, day: Date) -> Pool { @unused.get(day) else Pool.full() }
 
@@ -86,7 +90,10 @@ pub fn Originator.reserved_runs(self) -> List<Run> {
 pub spec fn Originator.is_recording_of(self, earlier: Originator) -> Bool {
   @reserved is none
     and earlier.reserved is some(batch)
-    and left_in(@unused, batch.day) == left_in(earlier.unused, batch.day) - batch.size
+    and (every day: Date {
+      left_in(earlier.unused, day) - left_in(@unused, day)
+        == if day == batch.day { batch.size } else { 0 }
+    })
     and every day: Date {
       every number: Sequence {
         @has_used(day, number)

@@ -23,7 +23,7 @@ pub spec fn times_in(runs: [Run], number: Int) -> Int {
 pub spec fn total(runs: [Run]) -> Int { runs.sum(run => run.last - run.first + 1) }
 
 // How many steps a counter takes to reach the number, wrapping if it has to.
-pub spec fn steps(counter: Int, number: Int) -> Int {
+spec fn steps(counter: Int, number: Int) -> Int {
   if number >= counter { number - counter } else { number - counter + last_sequence }
 }
 

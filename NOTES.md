@@ -22,3 +22,17 @@
    gets exactly as many numbers as were asked for.
 5. Numbers that a clerk has seen stay reserved until a clerk records or abandons them, even if the
    program is killed or the power fails.
+
+## Other rules
+- Abandoning a batch leaves the counter where it was, so the next batch starts with the same number.
+- An originator has at most one reserved batch. It keeps the settlement day that it was reserved for.
+- One session works on an originator at a time, from picking it until it's back at the menu. Another
+  that picks it meanwhile is told to try again, and can still serve the other originators.
+- `--day` accepts any date, past or future. Every day's used numbers are kept for good.
+- A prefix is any eight digits, and belongs to one originator. Names needn't differ, but can't be
+  blank or have control characters.
+- A batch size is typed as plain digits. A bad answer to any question is asked for again, and Enter
+  alone neither records nor abandons a batch.
+- Esc at the menu, Ctrl-C, Ctrl-D and the end of the input all end the session.
+- An originator whose file can't be read is marked in the menu. Picking it ends the session with the
+  reason, and the others work as usual.

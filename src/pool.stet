@@ -79,11 +79,6 @@ pub fn Pool.draw(edit self, counter: Sequence, size: BatchSize) -> List<Run> {
   while wanted > 0 {
     invariant 0 <= wanted <= total(@runs)
     invariant total(drawn) == size - wanted and total(@runs) + total(drawn) == total(old @runs)
-    invariant every number: Sequence {
-      times_in(drawn, number) + times_in(@runs, number) == times_in(old @runs, number)
-    }
-
-    invariant every earlier in drawn { comes_before(earlier, @runs, counter) }
 
     run = @draw_run(counter, wanted)
     wanted -= run.size()

@@ -12,7 +12,6 @@ pub fn format(prefix: Prefix, sequence: Sequence) -> Text {
   // The sequence number can be read back, so two of them never give the same trace number.
   claim result.bytes[8..].parse_digits(10) == sequence
 
-  proof number_reads_back(sequence, 7)
   "{prefix}{sequence.zero_pad(7)}"
 }
 

@@ -1,7 +1,7 @@
 // An originator's counter, what it has used on each settlement day, and its reserved batch.
 import json { Json }
 import time { Date }
-import ./pool { BatchSize, Pool, Run, Sequence, last_sequence, times_in, total }
+import ./pool { BatchSize, Pool, Run, Sequence, is_in_turn, last_sequence, steps, times_in, total }
 import ./trace_number { Prefix }
 
 pub type Name = Text where is_name(it), "must be printable text that isn't blank"
@@ -46,8 +46,12 @@ pub spec fn Originator.has_used(self, day: Date, number: Int) -> Bool {
 }
 
 pub fn Originator.new(prefix: Prefix, name: Name) -> Originator {
-  claim result.prefix == prefix and result.reserved is none
+  claim result.prefix == prefix and result.name == name
+  claim result.counter == 1 and result.reserved is none
   claim every day: Date { result.left_on(day) == 9_999_999 }
+  claim every day: Date {
+    every number: Sequence { not result.has_used(day, number) }
+  }
 
   Originator { prefix, name, counter: 1, reserved: none, unused: Map() }
 }
@@ -81,15 +85,32 @@ pub fn Originator.reserved_runs(self) -> List<Run> {
     }
   }
 
+  // The batch starts at the counter, wraps at the end, and skips only what's been used that day.
+  claim is_in_turn(result, @counter)
+  claim if @reserved is some(batch) {
+    every taken: Sequence {
+      every number: Sequence {
+        if times_in(result, taken) > 0 and steps(@counter, number) < steps(@counter, taken) {
+          times_in(result, number) > 0 or @has_used(batch.day, number)
+        }
+      }
+    }
+  }
+
   batch = @reserved else panic("a batch is reserved")
   var pool = @pool_on(batch.day)
   pool.draw(@counter, batch.size)
 }
 
-// All of the batch's numbers are now used on its day, and no other number is, on any day.
+// All of the batch's numbers are now used on its day, and no other number is, on any day. The
+// counter is one step past the last of them.
 pub spec fn Originator.is_recording_of(self, earlier: Originator) -> Bool {
-  @reserved is none
+  @prefix == earlier.prefix
+    and @name == earlier.name
+    and @reserved is none
     and earlier.reserved is some(batch)
+    and earlier.reserved_runs().last() is some(final)
+    and steps(final.last, @counter) == 1
     and (every day: Date {
       left_in(earlier.unused, day) - left_in(@unused, day)
         == if day == batch.day { batch.size } else { 0 }

@@ -23,7 +23,7 @@ pub spec fn times_in(runs: [Run], number: Int) -> Int {
 pub spec fn total(runs: [Run]) -> Int { runs.sum(run => run.last - run.first + 1) }
 
 // How many steps a counter takes to reach the number, wrapping if it has to.
-spec fn steps(counter: Int, number: Int) -> Int {
+pub spec fn steps(counter: Int, number: Int) -> Int {
   if number >= counter { number - counter } else { number - counter + last_sequence }
 }
 
@@ -31,6 +31,15 @@ spec fn steps(counter: Int, number: Int) -> Int {
 spec fn comes_before(run: Run, others: [Run], counter: Int) -> Bool {
   not run.first < counter <= run.last and every number: Sequence {
     if times_in(others, number) > 0 { steps(counter, run.last) < steps(counter, number) }
+  }
+}
+
+// Whether the counter reaches these runs' numbers in the order that they're listed.
+pub spec fn is_in_turn(runs: [Run], counter: Int) -> Bool {
+  (every run in runs { not run.first < counter <= run.last }) and every later in 0..runs.size {
+    every earlier in 0..later {
+      steps(counter, runs[earlier].last) < steps(counter, runs[later].first)
+    }
   }
 }
 
@@ -66,7 +75,8 @@ pub fn Pool.draw(edit self, counter: Sequence, size: BatchSize) -> List<Run> {
 
   claim every number: Sequence { times_in(result, number) + times_in(@runs, number) <= 1 }
 
-  // The counter passes over no unused number.
+  // The counter takes the numbers in turn, and passes over no unused one.
+  claim is_in_turn(result, counter)
   claim every taken: Sequence {
     every kept: Sequence {
       if times_in(result, taken) > 0 and times_in(@runs, kept) > 0 {
@@ -79,6 +89,8 @@ pub fn Pool.draw(edit self, counter: Sequence, size: BatchSize) -> List<Run> {
   while wanted > 0 {
     invariant 0 <= wanted <= total(@runs)
     invariant total(drawn) == size - wanted and total(@runs) + total(drawn) == total(old @runs)
+    invariant is_in_turn(drawn, counter)
+    invariant every taken in drawn { comes_before(taken, @runs, counter) }
 
     run = @draw_run(counter, wanted)
     wanted -= run.size()

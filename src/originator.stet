@@ -65,11 +65,18 @@ pub fn Originator.left_on(self, day: Date) -> Int {
 
 fn Originator.pool_on(self, day: Date) -> Pool { @unused.get(day) else Pool.full() }
 
+// The batch is reserved, and everything else is as it was.
+pub spec fn Originator.is_reservation_of(self, earlier: Originator, batch: Batch) -> Bool {
+  earlier.reserved is none
+    and @reserved == batch
+    and identical(earlier, Originator { ..self, reserved: none })
+}
+
 pub fn Originator.reserve(edit self, batch: Batch) {
   proved require @reserved is none
   claim fails == (batch.size > (old self).left_on(batch.day))
   claim if fails { identical(self, old self) }
-  claim if succeeds { identical(self, Originator { ..old self, reserved: batch }) }
+  claim if succeeds { @is_reservation_of(old self, batch) }
 
   left = @left_on(batch.day)
   if batch.size > left { fail TooLarge { left } }

@@ -2,7 +2,7 @@
 // holds all of its state and is only ever replaced whole.
 import io
 import json
-import ./originator { Batch, Name, Originator }
+import ./originator { Batch, Name, Originator, TooLarge }
 import ./trace_number { Prefix }
 
 pub type Store { folder: Path }
@@ -25,6 +25,9 @@ pub fn Store.open(folder: Path) -> Store {
 fn Store.folder_of(self, prefix: Prefix) -> Path { "{@folder}/{prefix}" }
 
 fn Store.file_of(self, prefix: Prefix) -> Path { "{@folder_of(prefix)}/originator.json" }
+
+// The folder is locked, and not the file, because each save puts a new file at that name.
+fn Store.lock_of(self, prefix: Prefix) -> Path { "{@folder_of(prefix)}/" }
 
 fn encode(originator: Originator) -> Text { "{json.encode(originator)}\n" }
 
@@ -50,6 +53,7 @@ pub fn Store.add(self, prefix: Prefix, name: Name) {
 
 pub fn Store.load(self, prefix: Prefix) -> Originator {
   claim if succeeds { result.prefix == prefix }
+  claim before io.read(path, _) { path == @file_of(prefix) }
 
   file = @file_of(prefix)
   saved = io.read(file)
@@ -68,33 +72,46 @@ pub fn Store.load(self, prefix: Prefix) -> Originator {
 pub unique type Locked { pub readonly originator: Originator, file: Path, lock: io.Lock }
 
 pub fn Store.lock(self, prefix: Prefix) -> Locked {
-  claim before Store.load(_, _) { io.lock returned _ }
-  claim if succeeds {
-    result.originator.prefix == prefix
-      and (any Store.load(_, _) returned loaded { identical(loaded, result.originator) })
-      and (any save(_, saved) returned _ { identical(saved, result.originator) })
+  // The file is only read once this session has its folder to itself.
+  claim before io.read(_, _) {
+    any io.lock(path, _, shared) returned _ { path == @lock_of(prefix) and not shared }
   }
 
-  lock = io.lock("{@folder_of(prefix)}/", wait: 0s) catch io.Error { reason: :busy, .. } {
-    fail InUse {}
+  claim before Locked.save(saved) {
+    saved.file == @file_of(prefix)
+      and last Store.load(_, _) returned loaded
+      and identical(loaded, saved.originator)
   }
+
+  claim if succeeds {
+    result.originator.prefix == prefix and result.file == @file_of(prefix) and is_saved(result)
+  }
+
+  lock = io.lock(@lock_of(prefix), wait: 0s) catch io.Error { reason: :busy, .. } { fail InUse {} }
 
   // The last session's save may never have been synced. Saving again keeps a power cut from undoing
   // what this session tells the clerk.
-  originator = @load(prefix)
-  file = @file_of(prefix)
-  save(file, originator)
-  Locked { originator, file, lock }
+  locked = Locked { originator: @load(prefix), file: @file_of(prefix), lock }
+  locked.save()
+  locked
 }
 
-fn save(file: Path, originator: Originator) {
-  claim if succeeds {
-    any io.save(path, contents, durable) returned _ {
-      path == file and contents == encode(originator).bytes and durable
-    }
+// This takes the whole Locked, so that the lock can't have been let go before the save.
+fn Locked.save(self) {
+  claim before io.save(path, contents, durable) {
+    path == @file and contents == encode(@originator).bytes and durable
   }
 
-  io.save(file, encode(originator))
+  claim if succeeds { io.save returned _ }
+
+  io.save(@file, encode(@originator))
+}
+
+// Whether the latest save put this originator in this file.
+spec fn is_saved(locked: Locked) -> Bool {
+  last Locked.save(saved) returned _
+    and saved.file == locked.file
+    and identical(saved.originator, locked.originator)
 }
 
 // A batch whose reservation is safely on disk, so that its numbers may be shown. It keeps the
@@ -104,22 +121,26 @@ pub unique type Reservation { pub readonly locked: Locked } must finish
 
 pub fn Locked.reserve(take self, batch: Batch) -> Reservation {
   proved require @originator.reserved is none
-  claim if succeeds {
-    result.locked.originator.reserved == batch
-      and any save(_, saved) returned _ { identical(saved, result.locked.originator) }
+  claim before Locked.save(saved) {
+    saved.file == old @file and saved.originator.is_reservation_of(old @originator, batch)
   }
 
-  claim if batch.size > (old @originator).left_on(batch.day) { fails and save never called }
+  claim if succeeds { is_saved(result.locked) }
+  claim if batch.size > (old @originator).left_on(batch.day) {
+    fails TooLarge and Locked.save never called
+  } else {
+    succeeds or Locked.save failed _
+  }
 
   @originator.reserve(batch)
-  save(@file, @originator)
+  @save()
   Reservation { locked: self }
 }
 
 // Takes up a batch that an earlier session left reserved.
 pub fn Locked.resume(take self) -> Reservation {
   proved require @originator.reserved is not none
-  claim identical(result.locked.originator, old @originator)
+  claim result.locked.file == old @file and identical(result.locked.originator, old @originator)
 
   Reservation { locked: self }
 }
@@ -129,29 +150,38 @@ pub fn Reservation.batch(self) -> Batch {
 }
 
 pub fn Reservation.record(take self) {
-  claim before save(_, saved) { saved.is_recording_of(old @locked.originator) }
-  claim if succeeds { save returned _ }
+  claim before Locked.save(saved) {
+    saved.file == old @locked.file and saved.originator.is_recording_of(old @locked.originator)
+  }
 
-  Reservation { locked } = take self
-  var originator = take locked.originator
-  originator.record()
-  save(locked.file, originator)
+  claim if succeeds { Locked.save returned _ } else { Locked.save failed _ }
+
+  var locked = @into_locked()
+  locked.originator.record()
+  locked.save()
 }
 
 pub fn Reservation.release(take self) {
-  claim before save(_, saved) { saved.is_release_of(old @locked.originator) }
-  claim if succeeds { save returned _ }
+  claim before Locked.save(saved) {
+    saved.file == old @locked.file and saved.originator.is_release_of(old @locked.originator)
+  }
 
-  Reservation { locked } = take self
-  var originator = take locked.originator
-  originator.release()
-  save(locked.file, originator)
+  claim if succeeds { Locked.save returned _ } else { Locked.save failed _ }
+
+  var locked = @into_locked()
+  locked.originator.release()
+  locked.save()
 }
 
 // Leaves the batch reserved on disk, as a crash would, for a later session to record or release.
 pub fn Reservation.postpone(take self) {
   claim never uses files
 
-  Reservation { locked } = take self
+  locked = @into_locked()
   _ = take locked
+}
+
+fn Reservation.into_locked(take self) -> Locked {
+  Reservation { locked } = take self
+  locked
 }

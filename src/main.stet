@@ -9,11 +9,39 @@ import zone
 import ./clerk
 import ./issuing { Calendar, StillReserved }
 import ./session
-import ./store { Damaged, Reservation, Store }
+import ./store { Damaged, Locked, Reservation, Store }
 
 // Only a clerk's answer settles a batch. No error or interruption does.
 claim before Reservation.record(_) { last clerk.confirm returned true }
 claim before Reservation.release(_) { last clerk.confirm returned false }
+
+// No save forgets a number that was used in the file that it replaces.
+claim before Locked.save(saved) {
+  last Store.load(_, _) returned loaded and saved.originator.remembers(loaded)
+}
+
+// A save either repeats what was read, or is one step on from the save before it.
+claim before Locked.save(saved) {
+  (last Store.load(_, _) returned loaded and identical(saved.originator, loaded))
+    or (last Locked.save(earlier) returned _ and saved.is_step_from(earlier))
+}
+
+// Nothing else changes a file, and each of these has claims about what it saves.
+claim never uses files except [
+  files.read,
+  io.lock,
+  io.make_folders,
+  io.sync_parent,
+  Store.add,
+  Locked.save,
+]
+
+claim never uses Locked.save except [
+  Store.lock,
+  Locked.reserve,
+  Reservation.record,
+  Reservation.release,
+]
 
 // Issues trace numbers for batches of payments.
 data Options {

@@ -26,14 +26,7 @@ pub type Originator {
 }
   claim if @reserved is some(batch) { batch.size <= left_in(@unused, batch.day) }
 
-  // A number that has been used on a day never becomes available on that day again.
-  claim every method {
-    @prefix == old @prefix and every day: Date {
-      every number: Sequence {
-        if (old self).has_used(day, number) { @has_used(day, number) }
-      }
-    }
-  }
+  claim every method { @remembers(old self) }
 
 pub Originator is Json { is_saved = true }
 
@@ -43,6 +36,15 @@ spec fn left_in(unused: Map<Date, Pool>, day: Date) -> Int {
 
 pub spec fn Originator.has_used(self, day: Date, number: Int) -> Bool {
   @unused.get(day) is some(pool) and times_in(pool.runs, number) == 0
+}
+
+// A number that has been used on a day never becomes available on that day again.
+pub spec fn Originator.remembers(self, earlier: Originator) -> Bool {
+  @prefix == earlier.prefix and every day: Date {
+    every number: Sequence {
+      if earlier.has_used(day, number) { @has_used(day, number) }
+    }
+  }
 }
 
 pub fn Originator.new(prefix: Prefix, name: Name) -> Originator {
@@ -154,4 +156,17 @@ pub fn Originator.release(edit self) {
   claim @is_release_of(old self)
 
   @reserved = none
+}
+
+// However many batches come between them, a later batch of the same day shares no number with one
+// that was recorded.
+pub proof fn is_never_reissued(sent: Originator, recorded: Originator, later: Originator) {
+  require recorded.is_recording_of(sent) and later.remembers(recorded)
+  require sent.reserved is some(first)
+    and later.reserved is some(second)
+    and first.day == second.day
+
+  claim every number: Sequence {
+    times_in(sent.reserved_runs(), number) + times_in(later.reserved_runs(), number) <= 1
+  }
 }

@@ -43,6 +43,14 @@ pub fn Store.prefixes(self) -> List<Prefix> {
 }
 
 pub fn Store.add(self, prefix: Prefix, name: Name) {
+  // It never replaces a file, which would forget that originator's used numbers.
+  claim never uses files except [io.make_folders, io.save_new, io.sync_parent]
+  claim before io.save_new(path, contents, _) {
+    path == @file_of(prefix) and contents == encode(Originator.new(prefix, name)).bytes
+  }
+
+  claim if succeeds { io.save_new returned _ }
+
   io.make_folders(@folder_of(prefix))
   contents = encode(Originator.new(prefix, name))
   io.save_new(@file_of(prefix), contents) catch io.Error { reason: :exists, .. } {
@@ -112,6 +120,17 @@ spec fn is_saved(locked: Locked) -> Bool {
   last Locked.save(saved) returned _
     and saved.file == locked.file
     and identical(saved.originator, locked.originator)
+}
+
+// The same file, with a batch reserved, recorded or released.
+pub spec fn Locked.is_step_from(self, earlier: Locked) -> Bool {
+  (now, was) = (@originator, earlier.originator)
+  @file == earlier.file
+    and if now.reserved is some(batch) {
+      now.is_reservation_of(was, batch)
+    } else {
+      now.is_recording_of(was) or now.is_release_of(was)
+    }
 }
 
 // A batch whose reservation is safely on disk, so that its numbers may be shown. It keeps the

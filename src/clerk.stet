@@ -18,19 +18,38 @@ pub fn tell(line: Str) { io.write_stdout("{line}\n") }
 
 // Asks until `parse` accepts the answer. Returns none if the clerk gives a blank answer.
 pub fn ask_for<T: Owned>(subject: Str, hint: Str, parse: fn(Str) -> T?) -> T? {
+  claim if succeeds {
+    last ask returned answer
+      and if answer.is_empty() {
+        result is none
+      } else {
+        result is not none and identical(result, parse(answer))
+      }
+  }
+
   question = "{subject} (blank to go back):"
   loop {
-    answer = on_terminal(screen => with ScreenIo = screen { edit_line(question) })
-      else read_answer(question)
+    answer = ask(question)
     if answer.is_empty() { return none }
     if parse(answer) is some(value) { return value }
     tell(hint)
   }
 }
 
+fn ask(question: Str) -> Text {
+  claim if succeeds {
+    (last edit_line returned result) or (last read_answer returned result)
+  }
+
+  on_terminal(screen => with ScreenIo = screen { edit_line(question) }) else read_answer(question)
+}
+
 // Returns the index of the choice.
 pub fn choose(title: Str, choices: [Choice]) -> Size {
   claim if succeeds { result < choices.size }
+  claim if succeeds {
+    (last select(_, choices) returned result) or (last read_choice(_, choices) returned result)
+  }
 
   on_terminal(screen => with ScreenIo = screen { select(title, choices) })
     else read_choice(title, choices)
@@ -38,30 +57,53 @@ pub fn choose(title: Str, choices: [Choice]) -> Size {
 
 // There's no default, so that a stray Enter decides nothing.
 pub fn confirm(question: Str) -> Bool {
+  claim before prompt.confirm(_, default) { default is none }
+  claim if succeeds {
+    (last prompt.confirm returned result) or (last read_yes_or_no returned result)
+  }
+
   on_terminal(screen => with ScreenIo = screen { prompt.confirm(question, none) })
     else read_yes_or_no(question)
 }
 
 // Returns none, without asking, unless the clerk is at a terminal that can be drawn on. With
 // redirected output, a question that's drawn on the terminal would be about numbers that aren't.
-fn on_terminal<T: Owned>(ask: fn(terminal.PromptIo) -> T fails Interrupted) -> T? {
+fn on_terminal<T: Owned>(draw: fn(terminal.PromptIo) -> T fails Interrupted) -> T? {
   if not Terminal.is_terminal(:input) or not Terminal.is_terminal(:output) { return none }
 
-  terminal.prompt(ask) catch NoTerminal(_) { return none }
+  terminal.prompt(draw) catch NoTerminal(_) { return none }
 }
 
 fn edit_line(question: Str) -> Text {
+  claim if succeeds {
+    last prompt.Input.read returned :text(typed) and result == unicode.trim(typed)
+  }
+
   var input = prompt.Input.new("{question} ", [])
   :text(answer) = input.read() else fail Interrupted {}
   unicode.trim(answer)
 }
 
 fn select(title: Str, choices: [Choice]) -> Size {
+  claim before prompt.Menu.new(_, lines) {
+    lines.size == choices.size and every at, line in lines { line == choices[at].line() }
+  }
+
+  claim if succeeds {
+    last prompt.Menu.select returned some(index) and index == result
+  }
+
   var menu = prompt.Menu.new("{title}:", choices.map(choice => choice.line()))
   menu.select() else fail Interrupted {}
 }
 
 fn read_answer(question: Str) -> Text {
+  claim if succeeds {
+    last io.read_stdin_line returned some(line)
+      and line.utf8() is some(typed)
+      and result == unicode.trim(typed)
+  }
+
   loop {
     tell(question)
     line = io.read_stdin_line(system.no_limit) else fail Interrupted {}
@@ -71,7 +113,11 @@ fn read_answer(question: Str) -> Text {
 }
 
 fn read_choice(title: Str, choices: [Choice]) -> Size {
-  claim if succeeds { result < choices.size }
+  claim if succeeds {
+    result < choices.size
+      and last read_answer returned typed
+      and choices[result].key.equals_no_case_ascii(typed)
+  }
 
   tell("{title}:")
   for choice in choices { tell("  {choice.line()}") }
@@ -86,6 +132,15 @@ fn read_choice(title: Str, choices: [Choice]) -> Size {
 }
 
 fn read_yes_or_no(question: Str) -> Bool {
+  claim if succeeds {
+    last read_answer returned typed
+      and if result {
+        typed.lower_ascii() is "y" | "yes"
+      } else {
+        typed.lower_ascii() is "n" | "no"
+      }
+  }
+
   loop {
     match read_answer("{question} [y/n]").lower_ascii() {
       "y" | "yes" => return true

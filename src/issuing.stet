@@ -14,6 +14,8 @@ const size_hint = "A batch size is a whole number from 1 to 9999999."
 pub type Calendar = fixed(Date) | local(Zone)
 
 fn Calendar.day(self) -> Date {
+  claim if self is :fixed(day) { result == day }
+
   match self {
     :fixed(day) => day
     :local(time_zone) => time_zone.to_local(Clock.now()).date
@@ -36,6 +38,7 @@ pub fn serve(data: Store, prefix: Prefix, calendar: Calendar) {
 
 fn issue_batch(take locked: Locked, calendar: Calendar) {
   proved require locked.originator.reserved is none
+  claim before Locked.reserve(_, batch) { last Calendar.day(calendar) returned batch.day }
 
   day = calendar.day()
   tell("{locked.originator.name} has {numbers(locked.originator.left_on(day))} left for {day}.")

@@ -11,6 +11,13 @@ import ./issuing { Calendar, StillReserved }
 import ./session
 import ./store { Damaged, Locked, Reservation, Store }
 
+// A batch belongs to the originator that was picked, and has the size that was typed.
+claim before Locked.reserve(locked, _) { session.is_picked(locked.originator.prefix) }
+
+claim before Locked.reserve(_, batch) {
+  last clerk.ask returned typed and typed.parse_digits(10) == batch.size
+}
+
 // Only a clerk's answer settles a batch. No error or interruption does.
 claim before Reservation.record(_) { last clerk.confirm returned true }
 claim before Reservation.release(_) { last clerk.confirm returned false }

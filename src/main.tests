@@ -341,6 +341,33 @@ test "on a terminal, a clerk picks from the menu, and abandons or records" with 
   })
 }
 
+test "on a terminal, arrows or a search pick the right one of several originators" with scenarios {
+  (keys, name, number) = each(
+    ("\r", "Bolt", "000000420000001"),
+    ("\u{1b}[B\r", "Acme", "123456780000001"),
+    ("\u{1b}[B\u{1b}[B\r", "Cargo", "900000000000001"),
+    ("cargo\r", "Cargo", "900000000000001"),
+    ("12345678\r", "Acme", "123456780000001"),
+  )
+  with_acme(() => {
+    _ = run_session("add\n90000000\nCargo\nadd\n00000042\nBolt\n")
+    session = start_on_terminal()
+    expect screen(session).contains("{number[..8]}  {name}")
+    press(session, keys, "{name} has 9,999,999 numbers left")
+    press(session, " 1 \r", "  {number}")
+  })
+}
+
+test "on a terminal, Esc, Ctrl-C or Ctrl-D before a size ends the session quietly" with scenarios {
+  keys = each("\u{1b}", "\u{3}", "\u{4}", "\r12\u{3}", "\r\u{4}")
+  with_acme(() => {
+    before = read_file(acme_file)
+    session = start_on_terminal()
+    session.type_text(keys)
+    expect session.wait_for_exit(5s) == 0 and read_file(acme_file) == before
+  })
+}
+
 test "Ctrl-C or Ctrl-D at the last question leaves the batch reserved" with scenarios {
   key = each("\u{3}", "\u{4}")
   with_acme(() => {

@@ -8,10 +8,19 @@ import ./trace_number { Prefix }
 const prefix_hint = "A prefix is exactly eight digits."
 const name_hint = "A name can't have control characters."
 
+// Whether the clerk's latest choice was the menu's line for this prefix.
+pub spec fn is_picked(prefix: Prefix) -> Bool {
+  last clerk.choose(_, choices) returned index
+    and index < choices.size
+    and choices[index].key == prefix
+}
+
 pub fn run(data: Store, calendar: Calendar) {
+  claim before issuing.serve(_, prefix, _) { is_picked(prefix) }
+
   loop {
     prefixes = data.prefixes()
-    var choices = prefixes.map(prefix => Choice { key: prefix, label: describe(data, prefix) })
+    var choices = originator_choices(data, prefixes)
     choices.push(Choice { key: "add", label: "Add an originator" })
     choices.push(Choice { key: "quit", label: "Close the program" })
 
@@ -24,6 +33,17 @@ pub fn run(data: Store, calendar: Calendar) {
       return
     }
   }
+}
+
+fn originator_choices(data: Store, prefixes: [Prefix]) -> List<Choice> {
+  claim result.size == prefixes.size and every at, choice in result { choice.key == prefixes[at] }
+
+  var choices = List<Choice>()
+  for prefix in prefixes {
+    choices.push(Choice { key: prefix, label: describe(data, prefix) })
+  }
+
+  choices
 }
 
 // One originator's bad file doesn't hold up the others. Picking it says what's wrong.

@@ -1,9 +1,10 @@
 // What happens when a clerk picks an originator: a batch is reserved, shown, and then settled.
+import io
 import screen_io { Interrupted }
 import time { Date }
 import zone { Zone }
 import ./clerk { tell }
-import ./originator { Batch, TooLarge }
+import ./originator { Batch, Name, Originator, TooLarge }
 import ./pool { BatchSize, Run }
 import ./store { InUse, Locked, Reservation, Store }
 import ./trace_number { Prefix }
@@ -40,6 +41,11 @@ fn issue_batch(take locked: Locked, calendar: Calendar) {
   proved require locked.originator.reserved is none
   claim before Locked.reserve(_, batch) { last Calendar.day(calendar) returned batch.day }
 
+  // A size that was typed ends in a settled batch, unless it's too large or something fails.
+  claim if succeeds {
+    (last clerk.ask returned "") or Locked.reserve failed TooLarge or settle returned _
+  }
+
   day = calendar.day()
   tell("{locked.originator.name} has {numbers(locked.originator.left_on(day))} left for {day}.")
   size = clerk.ask_for("Batch size", size_hint, parse_size) else return
@@ -59,10 +65,19 @@ fn parse_size(typed: Str) -> BatchSize? { BatchSize.of(try typed.parse_digits(10
 
 // Shows a batch's numbers, and records or releases it as the clerk says.
 fn settle(take reservation: Reservation) {
+  // The clerk is only asked once all of this batch's numbers have been printed.
+  claim before clerk.confirm(_) {
+    last show(shown) returned _ and identical(shown, old reservation.locked.originator)
+  }
+
+  claim if succeeds {
+    Reservation.record returned _ or Reservation.release returned _
+  }
+
   batch = reservation.batch()
   prefix = copy reservation.locked.originator.prefix
   is_sent = {
-    show(reservation)
+    show(reservation.locked.originator)
     clerk.confirm("Record this batch as sent? (n abandons it)")
   } catch e {
     reservation.postpone()
@@ -79,14 +94,44 @@ fn settle(take reservation: Reservation) {
   }
 }
 
-fn show(reservation: Reservation) {
-  batch = reservation.batch()
-  originator = reservation.locked.originator
-  tell("Reserved {numbers(batch.size)} for {originator.name}, settling on {batch.day}:")
-  for part in originator.reserved_runs() { tell("  {run_text(originator.prefix, part)}") }
+// Prints a heading, and then all of the batch's runs under its own prefix, and nothing else.
+fn show(originator: Originator) {
+  proved require originator.reserved is not none
+  claim if succeeds {
+    originator.reserved is some(batch)
+      and io.printed()
+        == "{heading(originator.name, batch)}\n".bytes
+          + listing(originator.prefix, originator.reserved_runs())
+  }
+
+  batch = originator.reserved else panic("a batch is reserved")
+  tell(heading(originator.name, batch))
+  show_runs(originator.prefix, originator.reserved_runs())
+}
+
+fn heading(name: Name, batch: Batch) -> Text {
+  "Reserved {numbers(batch.size)} for {name}, settling on {batch.day}:"
+}
+
+spec fn listing(prefix: Prefix, runs: [Run]) -> [u8] {
+  runs.flat_map(part => "  {run_text(prefix, part)}\n".bytes)
+}
+
+fn show_runs(prefix: Prefix, runs: [Run]) {
+  claim if succeeds { io.printed() == listing(prefix, runs) }
+
+  for part in runs { tell("  {run_text(prefix, part)}") }
 }
 
 fn run_text(prefix: Prefix, part: Run) -> Text {
+  claim result.bytes[..15] == trace_number.format(prefix, part.first).bytes
+  claim result.bytes[result.size - 15..] == trace_number.format(prefix, part.last).bytes
+  claim if part.first == part.last {
+    result.size == 15
+  } else {
+    result.size == 34 and result.bytes[15..19] == " to ".bytes
+  }
+
   first = trace_number.format(prefix, part.first)
   if part.size() == 1 { first } else { "{first} to {trace_number.format(prefix, part.last)}" }
 }

@@ -10,6 +10,7 @@ import ./clerk
 import ./issuing { Calendar, StillReserved }
 import ./session
 import ./store { Damaged, Locked, Reservation, Store }
+import ./trace_number
 
 // A batch belongs to the originator that was picked, and has the size that was typed.
 claim before Locked.reserve(locked, _) { session.is_picked(locked.originator.prefix) }
@@ -17,6 +18,13 @@ claim before Locked.reserve(locked, _) { session.is_picked(locked.originator.pre
 claim before Locked.reserve(_, batch) {
   last clerk.ask returned typed and typed.parse_digits(10) == batch.size
 }
+
+// Trace numbers are only shown once their reservation has been saved.
+claim before issuing.show(shown) {
+  last Locked.save(saved) returned _ and identical(saved.originator, shown)
+}
+
+claim never uses trace_number.format except [issuing.show]
 
 // Only a clerk's answer settles a batch. No error or interruption does.
 claim before Reservation.record(_) { last clerk.confirm returned true }

@@ -114,6 +114,8 @@ pub fn Originator.reserved_runs(self) -> List<Run> {
 // All of the batch's numbers are now used on its day, and no other number is, on any day. The
 // counter is one step past the last of them.
 pub spec fn Originator.is_recording_of(self, earlier: Originator) -> Bool {
+  opaque
+
   @prefix == earlier.prefix
     and @name == earlier.name
     and @reserved is none

@@ -124,6 +124,8 @@ spec fn is_saved(locked: Locked) -> Bool {
 
 // The same file, with a batch reserved, recorded or released.
 pub spec fn Locked.is_step_from(self, earlier: Locked) -> Bool {
+  opaque
+
   (now, was) = (@originator, earlier.originator)
   @file == earlier.file
     and if now.reserved is some(batch) {

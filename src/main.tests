@@ -287,6 +287,22 @@ test "a saved reservation keeps its numbers" with scenarios {
   })
 }
 
+test "an odd name or day is saved, and read back by the next session" with scenarios {
+  (name, day) = each(
+    (`"A\B" {C}`, "0000-01-01"),
+    ("Ærø 銀行 🏦", "1969-12-31"),
+    ("quit", "2028-02-29"),
+    ("null", "9999-12-31"),
+  )
+  on_new_machine(() => {
+    command = "--data data --day {day}"
+    _ = run_command(command, input: "add\n12345678\n{name}\n12345678\n2\ny\n12345678\n1\n")
+    output = run_session("12345678\ny\n").stdout
+    expect output.contains("for {name}, settling on {day}:\n  123456780000003\n")
+    expect run_command(command, input: "12345678\n").stdout.contains("9,999,996 numbers left")
+  })
+}
+
 test "a damaged file issues nothing, and is left as it is" with scenarios {
   damaged = each(
     "",

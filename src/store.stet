@@ -60,8 +60,16 @@ pub fn Store.add(self, prefix: Prefix, name: Name) {
 }
 
 pub fn Store.load(self, prefix: Prefix) -> Originator {
-  claim if succeeds { result.prefix == prefix }
+  claim if succeeds { result.prefix == prefix and io.read returned _ }
   claim before io.read(path, _) { path == @file_of(prefix) }
+
+  // What was saved reads back the same, and is never taken for a damaged file.
+  claim every saved: Originator {
+    if saved.prefix == prefix
+        and (any io.read(_, _) returned contents { contents == encode(saved).bytes }) {
+      succeeds and result == saved
+    }
+  }
 
   file = @file_of(prefix)
   saved = io.read(file)

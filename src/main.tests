@@ -191,6 +191,31 @@ test "a second clerk can't touch an open batch, but can serve another originator
   })
 }
 
+test "an originator is held from the size question until the clerk is back at the menu"
+    with scenarios {
+  ending = each("\n", "10000000\n", "3\nn\n")
+  with_acme(() => {
+    first = start_command(arguments())
+    answer(first, "12345678\n", "Batch size")
+    expect run_session("12345678\n").stdout.contains("Another session is working on 12345678.")
+
+    answer(first, ending, "Your choice:")
+    expect send(1) == ["123456780000001"]
+  })
+}
+
+test "adding a prefix again doesn't disturb a clerk who's using it" with scenarios {
+  with_acme(() => {
+    results = simulate(only: [], () => {
+      tasks.map(["12345678\n3\ny\n", "add\n12345678\nOther\n"], input => run_session(input))
+    })
+
+    expect results.all(result => result.exit_code == 0)
+    expect results[0].stdout.contains("Recorded") and results[1].stdout.contains("Not added")
+    expect send(1) == ["123456780000004"]
+  })
+}
+
 test "clerks who work at once never get the same number" with scenarios {
   with_acme(() => {
     var issued = List<Text>()
@@ -261,6 +286,59 @@ test "a batch that's shown again after a crash survives a power cut" with scenar
     shown = runs_in(run_session("12345678\n").stdout)
     power_loss()
     expect record_reserved() == shown
+  })
+}
+
+test "whatever fails in the very first session, later batches survive a power cut" with scenarios {
+  command = "HOME=ann --day 2027-01-07"
+  on_new_machine(() => {
+    write_file("ann/.profile", "")
+    _ = simulate(() => run_command(command, input: "add\n12345678\nAcme\n"))
+    input = "add\n12345678\nAcme\n12345678\n1\ny\n"
+    expect runs_in(run_command(command, input: input).stdout) == ["123456780000001"]
+
+    power_loss()
+    expect runs_in(run_command(command, input: input).stdout) == ["123456780000002"]
+  })
+}
+
+test "whatever fails while clerks work at once, no number is in two batches" with scenarios {
+  with_acme(() => {
+    outputs = simulate(() => tasks.map([1, 2], size => run_session("12345678\n{size}\ny\n").stdout))
+
+    // A batch that was left reserved is shown again, so each one is counted only once.
+    var batches = Set.of(outputs.map(output => numbers_in(output)))
+    batches.add(numbers_in(run_session("12345678\ny\n").stdout))
+    power_loss()
+    batches.add(numbers_in(run_session("12345678\n3\ny\n").stdout))
+
+    issued = batches.keys().flat_map(batch => copy batch)
+    expect issued.size >= 3 and issued.sorted() == List.filled_by(issued.size, at => at + 1)
+  })
+}
+
+test "a batch that can't be saved isn't shown" with scenarios {
+  with_acme(() => {
+    session = start_command(arguments())
+    answer(session, "12345678\n", "Batch size")
+    set_disk_fault(:full)
+    session.type_text("3\ny\n")
+    expect session.wait_for_exit(5s) == 1 and session.stderr().contains(acme_file)
+    expect runs_in(session.stdout()).is_empty()
+  })
+}
+
+test "an answer that can't be saved is an error, and the batch stays reserved" with scenarios {
+  reply = each("y\n", "n\n")
+  with_acme(() => {
+    session = start_command(arguments())
+    answer(session, "12345678\n3\n", "[y/n]")
+    set_disk_fault(:full)
+    session.type_text(reply)
+    expect session.wait_for_exit(5s) == 1 and session.stdout().ends_with("[y/n]\n")
+
+    set_disk_fault(:ok)
+    expect record_reserved() == ["123456780000001 to 123456780000003"]
   })
 }
 

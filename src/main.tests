@@ -24,10 +24,10 @@ fn run_session(input: [u8], day: Int = 7) -> CommandResult {
   run_command(arguments(day), input: input)
 }
 
-// The lines that show Acme's trace numbers.
+// The lines that show trace numbers, under any prefix. In the menu, a space follows the prefix.
 fn runs_in(output: Str) -> List<Text> {
   lines: List<Text> = output.lines().map(line => "{line.trim()}")
-  lines.filter(line => line.starts_with("12345678") and line.get(8) != ' ')
+  lines.filter(line => line.size > 8 and line.bytes[..9].all(byte => byte.is_digit()))
 }
 
 fn send(size: Int, day: Int = 7) -> List<Text> {
@@ -47,6 +47,17 @@ test "an originator that's added is in the next session's menu" with scenarios {
 
       """
     expect run_session("quit\n") == CommandResult { stdout: expected }
+  })
+}
+
+test "the menu leaves out whatever else is in the data folder" with scenarios {
+  with_acme(() => {
+    menu = run_session("quit\n")
+    for stray in ["notes.txt", "backup/originator.json", "00000042/notes.txt"] {
+      write_file("data/{stray}", "x")
+    }
+
+    expect run_session("quit\n") == menu
   })
 }
 
@@ -182,7 +193,7 @@ test "a second clerk can't touch an open batch, but can serve another originator
 
     output = run_session("12345678\nadd\n00000042\nBolt\n00000042\n1\ny\n").stdout
     expect output.contains("Another session is working on 12345678.")
-    expect runs_in(output).is_empty() and output.contains("Recorded 1 number as sent.")
+    expect runs_in(output) == ["000000420000001"] and output.contains("Recorded 1 number as sent.")
 
     // The first clerk is back at the menu, which holds nobody up.
     answer(first, "y\n", "Your choice:")
@@ -508,62 +519,72 @@ test "a bad day or time zone stops the program before it starts" with scenarios 
 
 type Verdict = sent | abandoned | unanswered
 type SmallSize = Int where 1 <= it <= 5
-data Visit { is_second_day: Bool, size: SmallSize, verdict: Verdict }
-type Visits = List<Visit> where it.size <= 12
+data Visit { is_second_originator: Bool, is_second_day: Bool, size: SmallSize, verdict: Verdict }
+type Visits = List<Visit> where it.size <= 16
 
 // Both days have just these numbers left, so that a few small batches wrap and use them up.
 const leftovers: List<Int> = [1, 2, 3, 4, 7, 500, 501, 9_999_997, 9_999_998, 9_999_999]
 
-fn nearly_used_up() -> Text {
+fn nearly_used_up(prefix: Str) -> Text {
   runs = [(1, 4), (7, 7), (500, 501), (9_999_997, 9_999_999)].map(
     ((first, last)) => "\{\"first\":{first},\"last\":{last}}"
   )
   day = `{"runs":[` + runs.join(",") + "]}"
-  `{"prefix":"12345678","name":"Acme","counter":500,"unused":`
+  `{"prefix":"`
+    + prefix
+    + `","name":"Acme","counter":500,"unused":`
     + "\{\"2027-01-07\":{day},\"2027-01-08\":{day}}}"
 }
 
-fn numbers_in(output: Str) -> List<Int> {
+// The sequence numbers that were shown, which all have to be under this prefix.
+fn numbers_in(output: Str, prefix: Str = "12345678") -> List<Int> {
   var numbers = List<Int>()
   for line in runs_in(output) {
-    first = line.first_bytes(15).to_int() else panic("a line starts with a number")
-    last = line.last_bytes(15).to_int() else panic("a line ends with a number")
-    for number in first..=last { numbers.push(number - 123_456_780_000_000) }
+    expect line.starts_with(prefix) and line.last_bytes(15).starts_with(prefix)
+    first = line[8..15].to_int() else panic("a line starts with a number")
+    last = line.last_bytes(7).to_int() else panic("a line ends with a number")
+    for number in first..=last { numbers.push(number) }
   }
 
   numbers
 }
 
 test "sessions agree with a plain list of used numbers" (visits: Visits) with scenarios {
-  with_acme(() => {
-    write_file(acme_file, nearly_used_up())
-    var used = List<(Int, Int)>(), latest = 499
+  prefixes = ["12345678", "00000042"]
+  on_new_machine(() => {
+    for prefix in prefixes {
+      write_file("data/{prefix}/originator.json", nearly_used_up(prefix))
+    }
+
+    var used = List<(Int, Int, Int)>(), latest = [499, 499]
     for visit in visits {
+      who = if visit.is_second_originator { 1 } else { 0 }
+      prefix = prefixes[who]
       day = if visit.is_second_day { 8 } else { 7 }
-      unused = leftovers.filter(number => not used.has((day, number)))
-      in_turn = unused.filter(n => n > latest) + unused.filter(n => n <= latest)
+      unused = leftovers.filter(number => not used.has((who, day, number)))
+      in_turn = unused.filter(n => n > latest[who]) + unused.filter(n => n <= latest[who])
       reply = match visit.verdict {
         :sent => "y\n"
         :abandoned => "n\n"
         :unanswered => ""
       }
 
-      output = run_session("12345678\n{visit.size}\n{reply}", day).stdout
+      output = run_session("{prefix}\n{visit.size}\n{reply}", day).stdout
 
       if visit.size > unused.size {
-        expect output.contains("Refused") and numbers_in(output).is_empty()
+        expect output.contains("Refused") and numbers_in(output, prefix).is_empty()
         continue
       }
 
       batch = in_turn[..visit.size]
-      expect numbers_in(output) == batch
+      expect numbers_in(output, prefix) == batch
       if visit.verdict is :unanswered {
-        expect numbers_in(run_session("12345678\ny\n", day: 9).stdout) == batch
+        expect numbers_in(run_session("{prefix}\ny\n", day: 9).stdout, prefix) == batch
       }
 
       if visit.verdict is not :abandoned {
-        for number in batch { used.push((day, number)) }
-        latest = batch[batch.size - 1]
+        for number in batch { used.push((who, day, number)) }
+        latest[who] = batch[batch.size - 1]
       }
     }
   })

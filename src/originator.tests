@@ -3,6 +3,8 @@ fn january(day: Int) -> Date { Date.of(2027, 1, day) else panic("that's a date")
 fn acme() -> Originator { Originator.new("12345678", "Acme") }
 
 fn Originator.send(edit self, day: Int, size: BatchSize) -> List<(Int, Int)> {
+  require @reserved is none and 1 <= day <= 31
+
   @reserve(Batch { day: january(day), size })
   runs = @reserved_runs()
   @record()

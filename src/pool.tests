@@ -33,6 +33,8 @@ fn numbers_in(runs: [Run]) -> List<Sequence> {
 }
 
 fn pool_of(numbers: [Sequence]) -> Pool {
+  require every i in 1..numbers.size { numbers[i - 1] < numbers[i] }
+
   var runs = List<Run>()
   for number in numbers {
     if runs.last() is some(previous) and previous.last + 1 == number {

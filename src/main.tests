@@ -98,6 +98,13 @@ test "the state is under the home folder, unless another is named" with scenario
   })
 }
 
+test "with no home folder, the program doesn't start a second set of counters" with scenarios {
+  on_new_machine(() => {
+    result = run_command("HOME=", input: "add\n12345678\nAcme\n")
+    expect result.exit_code == 2 and result.stdout == "" and result.stderr.contains("HOME")
+  })
+}
+
 test "an originator that can't be saved is an error" with scenarios {
   on_new_machine(() => {
     set_disk_fault(:full)
@@ -489,6 +496,22 @@ test "a terminal that can't be drawn on gets plain lines" with scenarios {
     session = start_command("TERM=dumb {arguments()}", has_terminal: true)
     press(session, "", "Your choice:")
     press(session, "12345678\r1\ry\r", "Recorded 1 number")
+  })
+}
+
+test "with the output redirected, each question goes where the numbers do" with scenarios {
+  with_acme(() => {
+    session = start_command(arguments(), has_piped_output: true, has_terminal: true)
+    answer(session, "12345678\r1\r", "  123456780000001\nRecord this batch")
+    expect not session.terminal_output().contains("Record this batch")
+  })
+}
+
+test "answers that are piped in are read, even if there's a terminal" with scenarios {
+  with_acme(() => {
+    session = start_command(arguments(), piped_input: "12345678\n1\ny\n".bytes, has_terminal: true)
+    expect session.wait_for_exit(5s) == 0
+    expect send(1) == ["123456780000002"]
   })
 }
 

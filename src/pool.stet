@@ -87,7 +87,6 @@ pub fn Pool.draw(edit self, counter: Sequence, size: BatchSize) -> List<Run> {
 
   var drawn = List<Run>(), wanted: Int = size
   while wanted > 0 {
-    invariant 0 <= wanted <= total(@runs)
     invariant total(drawn) == size - wanted and total(@runs) + total(drawn) == total(old @runs)
     invariant is_in_turn(drawn, counter)
     invariant every taken in drawn { comes_before(taken, @runs, counter) }

@@ -19,7 +19,9 @@ claim before Locked.reserve(_, batch) {
   last clerk.ask returned typed and typed.parse_digits(10) == batch.size
 }
 
-// Trace numbers are only shown once their reservation has been saved.
+// Only the picked originator's numbers are shown, and only once their reservation has been saved.
+claim before issuing.show(shown) { session.is_picked(shown.prefix) }
+
 claim before issuing.show(shown) {
   last Locked.save(saved) returned _ and identical(saved.originator, shown)
 }

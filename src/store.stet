@@ -89,8 +89,9 @@ pub unique type Locked { pub readonly originator: Originator, file: Path, lock: 
 
 pub fn Store.lock(self, prefix: Prefix) -> Locked {
   // The file is only read once this session has its folder to itself.
-  claim before io.read(_, _) {
-    any io.lock(path, _, shared) returned _ { path == @lock_of(prefix) and not shared }
+  claim before io.read(file, _) {
+    file == @file_of(prefix)
+      and any io.lock(path, _, shared) returned _ { path == @lock_of(prefix) and not shared }
   }
 
   claim before Locked.save(saved) {

@@ -11,6 +11,9 @@
   gone out, so the batch stays reserved, and whoever next picks that originator is asked about it.
 - **Where do originators come from?** A clerk adds them from the menu. They can't be removed, since
   that would forget which numbers they have used.
+- **Do clerks on several machines share one data folder?** We take it that they don't. On NFS or
+  SMB, the lock on an originator's folder may only keep out sessions on the same machine, so two
+  machines could issue the same numbers. If that's needed, it takes a lock file, tried on the share.
 
 ## Rules that must always hold
 1. No trace number is issued twice for the same originator and settlement day, across wraps and

@@ -25,6 +25,7 @@ asked about it first.
 - `--day 2027-01-08` sets the settlement day, which is otherwise today's local date.
 - `--data FOLDER` says where the state is kept. The default is trace-numbers in `$XDG_DATA_HOME`,
   or else in `~/.local/share`. **Clerks who serve the same originator have to use the same folder.**
+  They also have to run on one machine, since a lock on a network share may not keep out another.
 
 Without a terminal, each question is a line of output and each answer is a line of input:
 
@@ -37,21 +38,45 @@ option or setting, and otherwise 0.
 
 ## What's proved
 
-- A batch has exactly as many sequence numbers as were asked for. None is in it twice, and none has
-  been recorded for that originator and day. Once recorded, a number stays used for that day.
-- A batch is refused, and the originator left as it was, exactly when it's larger than what's left.
-- Recording a batch uses up all of its numbers and no others. Abandoning one puts everything back as
-  it was. A batch is only recorded after a yes, and only abandoned after a no.
-- Reserving, recording and abandoning each save the new state before they succeed.
-- A formatted trace number is fifteen digits: the prefix, and then the sequence number.
+**From the clerk's answers to the printed numbers**
+- A batch belongs to the originator that was picked, and has the size that was typed.
+- What's printed for a batch is a heading and then all of its runs, each from its first number to its
+  last. Every number is fifteen digits: that originator's prefix, and then the sequence number.
+- A batch is only shown once its reservation has been saved, and the clerk is only asked about it
+  once all of it has been printed. It's only recorded after a yes, and only abandoned after a no.
 
-## What's only tested
+**Which numbers a batch gets**
+- It has exactly as many as were asked for. None is in it twice, and none has been recorded for that
+  originator and day.
+- It starts at the counter, wraps from 9999999 to 0000001, and skips only the numbers that were
+  recorded for that day. Recording it leaves the counter one step past its last number.
+- It's refused as too large, with nothing reserved, exactly when it's larger than what's left.
+  Otherwise reserving it can only fail if the save does.
+- Recording it uses up all of its numbers and no others. Abandoning it puts everything back as it was.
 
-- That the state reads back after a restart, and survives kills, power cuts and failing disks.
+**What's saved**
+- Locking, reserving, recording and abandoning each save before they succeed, and only to the file
+  that was read after that originator was locked. Reserving changes nothing but the reserved batch.
+- Each of those saves repeats what was read, or reserves, records or abandons one batch. None forgets
+  a used number. Adding an originator never replaces a file, and nothing else writes or removes one.
+- A file that holds what was saved reads back as the same state.
+
+## Where the proofs stop
+
+They cover one session at a time, and stop at the calls to Stet's libraries: the disk, the lock, the
+clock, and the terminal's menu and questions. They don't rule out a panic, which ends the session as
+a kill would. So these are only tested:
+
+- That a saved file is what the next session finds, after kills, power cuts and failing disks.
 - That sessions which run at once never get the same number.
-- Where the counter goes after a batch, choosing the settlement day, reading the clerk's answers,
-  and printing the reserved runs.
+- That each originator has its own path in the data folder, and which folder that is.
+- Which settlement day `--day` or the clock gives.
+- That the menu lists every originator under the right name, and that keys at a terminal do what the
+  screen says.
+- The wording of the heading and of every other message, and the exit codes.
+
+## What's checked at run time
 
 A saved file is checked each time that it's read. One that's malformed, contradicts itself or belongs
 to another originator is refused and left as it is. An older copy that's put back in its place can't
-be detected, and its numbers would be issued again.
+be detected, and nor can a file that's deleted and then added again. Either would reissue numbers.

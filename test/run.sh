@@ -47,6 +47,26 @@ session 08 12345678 y 12345678 1 y
 expect_text out '123456780000006 to 123456780000007'
 expect_text out '  123456780000008'
 
+# The data is moved to a copy under an open session, whose lock stays behind on the old folder.
+: > first
+"$PROGRAM" --data data --day 2027-01-08 < keys > first 2> err &
+clerk=$!
+exec 3> keys
+printf '12345678\n' >&3
+wait_for_text first 'Batch size'
+mv data moved
+cp -R moved data
+session 08 12345678 5 y
+expect_text out '123456780000009 to 123456780000013'
+printf '2\ny\n' >&3
+exec 3>&-
+code=0
+wait "$clerk" || code=$?
+if grep -F 123456780000009 first; then echo 'that number was issued twice'; exit 1; fi
+[ "$code" = 1 ]
+session 08 12345678 1 y
+expect_text out '  123456780000014'
+
 # A data folder that can't be made is an error.
 : > file
 code=0

@@ -4,7 +4,7 @@ import time
 import extra/tui
 import server/scenarios {
   CommandResult, HostProcess, becomes_true, check_all_or_nothing, move_clock, power_loss, read_file,
-  run_command, set_disk_fault, start_command, write_file,
+  remove_file, run_command, set_disk_fault, start_command, write_file,
 }
 
 const acme_file = "data/12345678/originator.json"
@@ -417,6 +417,43 @@ test "a damaged file issues nothing, and is left as it is" with scenarios {
     expect result.stdout.contains("12345678  (its file can't be read)")
     expect result.exit_code == 1 and result.stderr.contains("originator.json is damaged")
     expect runs_in(result.stdout).is_empty() and read_file(acme_file) == damaged
+  })
+}
+
+test "a session never saves over a file that it hasn't seen" with scenarios {
+  (typed, question, reply) = each(
+    ("12345678\n", "Batch size", "3\ny\n"),
+    ("12345678\n3\n", "[y/n]", "y\n"),
+    ("12345678\n3\n", "[y/n]", "n\n"),
+  )
+  replacement: Text? = each(saved_state, nearly_used_up("12345678"), "", none)
+  with_acme(() => {
+    session = start_command(arguments())
+    answer(session, typed, question)
+    if replacement is some(text) { write_file(acme_file, text) } else { remove_file(acme_file) }
+
+    // The session shows no more numbers, and doesn't say that it has recorded or abandoned any.
+    printed = session.stdout()
+    session.type_text(reply)
+    session.close_input()
+    expect session.wait_for_exit(5s) is not none
+    expect read_file(acme_file) == replacement and session.stdout() == printed
+    expect session.exit_code() == 1 and session.stderr().contains("was changed by something else")
+  })
+}
+
+test "a file that's replaced by an exact copy doesn't stop a session" with scenarios {
+  with_acme(() => {
+    session = start_command(arguments())
+    for (typed, question) in [("12345678\n", "Batch size"), ("3\n", "[y/n]")] {
+      answer(session, typed, question)
+      contents = read_file(acme_file) else panic("Acme has a file")
+      remove_file(acme_file)
+      write_file(acme_file, contents)
+    }
+
+    answer(session, "y\n", "Recorded 3 numbers")
+    expect send(1) == ["123456780000004"]
   })
 }
 

@@ -1,5 +1,6 @@
 // The data folder. Each originator has a folder in it, named by its prefix, with one file that
 // holds all of its state and is only ever replaced whole.
+import file_changes { Snapshot }
 import io
 import json
 import ./originator { Batch, Name, Originator, TooLarge }
@@ -115,6 +116,10 @@ pub fn Store.lock(self, prefix: Prefix) -> Locked {
 
 // This takes the whole Locked, so that the lock can't have been let go before the save.
 fn Locked.save(self) {
+  // The lock doesn't keep out other programs, or even other sessions once its folder has been
+  // moved. So a file is only ever replaced by a call that checks what it holds.
+  claim never uses files except [Snapshot.replace_if_unchanged]
+
   claim before io.save(path, contents, durable) {
     path == @file and contents == encode(@originator).bytes and durable
   }

@@ -31,6 +31,8 @@
 - An originator has at most one reserved batch. It keeps the settlement day that it was reserved for.
 - One session works on an originator at a time, from picking it until it's back at the menu. Another
   that picks it meanwhile is told to try again, and can still serve the other originators.
+- If an originator's file is changed or removed while a session is working on it, that session ends
+  with an error at its next save, and leaves the file as it finds it.
 - `--day` accepts any date, past or future. Every day's used numbers are kept for good.
 - A prefix is any eight digits, and belongs to one originator. Names needn't differ, but can't be
   blank or have control characters.

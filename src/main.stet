@@ -9,7 +9,7 @@ import zone
 import ./clerk
 import ./issuing { Calendar, StillReserved }
 import ./session
-import ./store { Damaged, Locked, Reservation, Store }
+import ./store { Changed, Damaged, Locked, Reservation, Store }
 import ./trace_number
 
 // A batch belongs to the originator that was picked, and has the size that was typed.
@@ -34,12 +34,15 @@ claim before Reservation.release(_) { last clerk.confirm returned false }
 
 // No save forgets a number that was used in the file that it replaces.
 claim before Locked.save(saved) {
-  last Store.load(_, _) returned loaded and saved.originator.remembers(loaded)
+  last Store.load(_, _) returned loaded and saved.originator.remembers(loaded.originator)
 }
+
+// The file that a save replaces is the one that the session last read or saved.
+claim before Locked.save(saved) { saved.expects_latest() }
 
 // A save either repeats what was read, or is one step on from the save before it.
 claim before Locked.save(saved) {
-  (last Store.load(_, _) returned loaded and identical(saved.originator, loaded))
+  (last Store.load(_, _) returned loaded and identical(saved.originator, loaded.originator))
     or (last Locked.save(earlier) returned _ and saved.is_step_from(earlier))
 }
 
@@ -97,6 +100,7 @@ fn main() -> u8 {
         report(1, "the batch is still reserved. Pick {batch.prefix} again to record or abandon it")
       }
       system.FsError(problem) => report(1, "the terminal failed: {problem}")
+      Changed(problem) => report(1, "{problem}")
       Damaged(problem) => report(1, "{problem}")
       io.Error(problem) => report(1, "{problem}")
     }

@@ -48,7 +48,7 @@ fn originator_choices(data: Store, prefixes: [Prefix]) -> List<Choice> {
 
 // One originator's bad file doesn't hold up the others. Picking it says what's wrong.
 fn describe(data: Store, prefix: Prefix) -> Text {
-  originator = data.load(prefix) catch _ { return "(its file can't be read)" }
+  originator = (data.load(prefix).originator) catch _ { return "(its file can't be read)" }
   if originator.reserved is none { originator.name } else { "{originator.name} (batch reserved)" }
 }
 

@@ -18,6 +18,16 @@ pub Damaged is Shown {
   fn text(self) -> Text { "{@file} is damaged: {@reason}" }
 }
 
+// Something else replaced or removed a file while this session had it locked.
+pub data Changed { file: Text }
+
+pub Changed is Shown {
+  fn text(self) -> Text {
+    "{@file} was changed by something else during this session, so nothing was saved. "
+      + "Before you issue more numbers, check that it has every batch that was sent"
+  }
+}
+
 pub fn Store.open(folder: Path) -> Store {
   io.make_folders(folder)
   Store { folder }
@@ -60,21 +70,27 @@ pub fn Store.add(self, prefix: Prefix, name: Name) {
   }
 }
 
-pub fn Store.load(self, prefix: Prefix) -> Originator {
-  claim if succeeds { result.prefix == prefix and io.read returned _ }
+// An originator, and the bytes that it was read from.
+pub data Loaded { originator: Originator, contents: List<u8> }
+
+pub fn Store.load(self, prefix: Prefix) -> Loaded {
+  claim if succeeds {
+    result.originator.prefix == prefix and last io.read returned result.contents
+  }
+
   claim before io.read(path, _) { path == @file_of(prefix) }
 
   // What was saved reads back the same, and is never taken for a damaged file.
   claim every saved: Originator {
     if saved.prefix == prefix
         and (any io.read(_, _) returned contents { contents == encode(saved).bytes }) {
-      succeeds and result == saved
+      succeeds and result.originator == saved
     }
   }
 
   file = @file_of(prefix)
-  saved = io.read(file)
-  originator = json.decode_saved<Originator>(saved) catch e {
+  contents = io.read(file)
+  originator = json.decode_saved<Originator>(contents) catch e {
     fail Damaged { file: file.display(), reason: "{e}" }
   }
 
@@ -82,11 +98,16 @@ pub fn Store.load(self, prefix: Prefix) -> Originator {
     fail Damaged { file: file.display(), reason: "it belongs to originator {originator.prefix}" }
   }
 
-  originator
+  Loaded { originator, contents }
 }
 
 // An originator that no other session can change while this value lasts.
-pub unique type Locked { pub readonly originator: Originator, file: Path, lock: io.Lock }
+pub unique type Locked {
+  pub readonly originator: Originator,
+  file: Path,
+  seen: Snapshot,  // What this session last read from the file, or saved to it.
+  lock: io.Lock,
+}
 
 pub fn Store.lock(self, prefix: Prefix) -> Locked {
   // The file is only read once this session has its folder to itself.
@@ -98,7 +119,7 @@ pub fn Store.lock(self, prefix: Prefix) -> Locked {
   claim before Locked.save(saved) {
     saved.file == @file_of(prefix)
       and last Store.load(_, _) returned loaded
-      and identical(loaded, saved.originator)
+      and identical(loaded.originator, saved.originator)
   }
 
   claim if succeeds {
@@ -106,27 +127,36 @@ pub fn Store.lock(self, prefix: Prefix) -> Locked {
   }
 
   lock = io.lock(@lock_of(prefix), wait: 0s) catch io.Error { reason: :busy, .. } { fail InUse {} }
+  Loaded { originator, contents } = @load(prefix)
+  seen = Snapshot { bytes: contents }
+  var locked = Locked { originator, file: @file_of(prefix), seen, lock }
 
   // The last session's save may never have been synced. Saving again keeps a power cut from undoing
   // what this session tells the clerk.
-  locked = Locked { originator: @load(prefix), file: @file_of(prefix), lock }
   locked.save()
   locked
 }
 
 // This takes the whole Locked, so that the lock can't have been let go before the save.
-fn Locked.save(self) {
+fn Locked.save(edit self) {
   // The lock doesn't keep out other programs, or even other sessions once its folder has been
   // moved. So a file is only ever replaced by a call that checks what it holds.
   claim never uses files except [Snapshot.replace_if_unchanged]
 
-  claim before io.save(path, contents, durable) {
-    path == @file and contents == encode(@originator).bytes and durable
+  claim before Snapshot.replace_if_unchanged(expected, path, contents, _) {
+    expected == old @seen and path == old @file and contents == encode(old @originator).bytes
   }
 
-  claim if succeeds { io.save returned _ }
+  claim if succeeds { Snapshot.replace_if_unchanged returned _ }
+  claim if succeeds { @seen.bytes == encode(@originator).bytes }
+  claim @file == old @file and identical(@originator, old @originator)
 
-  io.save(@file, encode(@originator))
+  contents = encode(@originator).into_bytes()
+  @seen.replace_if_unchanged(@file, contents) catch io.Error { reason: :changed, .. } {
+    fail Changed { file: @file.display() }
+  }
+
+  @seen = Snapshot { bytes: contents }
 }
 
 // Whether the latest save put this originator in this file.
@@ -134,6 +164,12 @@ spec fn is_saved(locked: Locked) -> Bool {
   last Locked.save(saved) returned _
     and saved.file == locked.file
     and identical(saved.originator, locked.originator)
+}
+
+// Whether this save only goes ahead if the file still holds what the session last read or saved.
+pub spec fn Locked.expects_latest(self) -> Bool {
+  (last Store.load(_, _) returned loaded and @seen.bytes == loaded.contents)
+    or (last Locked.save(earlier) returned _ and @seen.bytes == encode(earlier.originator).bytes)
 }
 
 // The same file, with a batch reserved, recorded or released.

@@ -67,6 +67,16 @@ if grep -F 123456780000009 first; then echo 'that number was issued twice'; exit
 session 08 12345678 1 y
 expect_text out '  123456780000014'
 
+# A `~` that no shell has expanded mustn't give each working folder its own counters.
+for place in here there; do
+  mkdir "$place"
+  printf '%s\n' add 12345678 Acme 12345678 1 y > "$place/input"
+  code=0
+  (cd "$place" && XDG_DATA_HOME='~/.local/share' "$PROGRAM" < input > out 2> err) || code=$?
+  if grep -F 123456780000001 "$place/out"; then echo "$place has its own counters"; exit 1; fi
+  [ "$code" = 2 ]
+done
+
 # A data folder that can't be made is an error.
 : > file
 code=0

@@ -105,6 +105,23 @@ test "with no home folder, the program doesn't start a second set of counters" w
   })
 }
 
+test "the default folder never depends on the working folder" with scenarios {
+  (name, below) = each(("XDG_DATA_HOME", "trace-numbers"), ("HOME", ".local/share/trace-numbers"))
+  value = each("/ann", "/", "/home/~ann/", "ann", "ann/", ".", "./ann", "../ann", "~", "~/ann")
+  on_new_machine(() => {
+    // An XDG_DATA_HOME that can't be used isn't passed over, since it may hold counters already.
+    other = if name == "HOME" { "XDG_DATA_HOME=" } else { "HOME=/home" }
+    result = run_command("{other} {name}={value}", input: "add\n12345678\nAcme\n")
+    if value.starts_with("/") {
+      expect result.exit_code == 0
+      expect read_file("{value.trim_suffix("/")}/{below}/12345678/originator.json") is not none
+    } else {
+      expect result.exit_code == 2 and result.stdout == "" and result.stderr.contains(" {name}: ")
+      expect run_command("{name}={value} --data data").exit_code == 0
+    }
+  })
+}
+
 test "an originator that can't be saved is an error" with scenarios {
   on_new_machine(() => {
     set_disk_fault(:full)

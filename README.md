@@ -24,8 +24,9 @@ asked about it first.
 
 - `--day 2027-01-08` sets the settlement day, which is otherwise today's local date.
 - `--data FOLDER` says where the state is kept. The default is trace-numbers in `$XDG_DATA_HOME`,
-  or else in `~/.local/share`. **Clerks who serve the same originator have to use the same folder.**
-  They also have to run on one machine, since a lock on a network share may not keep out another.
+  or else in `~/.local/share`, and is refused if it isn't a full path. **Clerks who serve the same
+  originator have to use the same folder.** They also have to run on one machine, since a lock on a
+  network share may not keep out another.
 
 Without a terminal, each question is a line of output and each answer is a line of input:
 

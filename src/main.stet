@@ -75,9 +75,22 @@ Options is cli.Cli { data as "--data FOLDER", day as "--day YYYY-MM-DD" }
 // counters just by starting the program from somewhere else.
 fn data_folder(options: Options) -> Path {
   if options.data is some(folder) { return folder.path() }
-  settings.path("XDG_DATA_HOME/trace-numbers")
-    else settings.path("HOME/.local/share/trace-numbers")
+  if settings.path("XDG_DATA_HOME/trace-numbers") is some(folder) {
+    return full_path("XDG_DATA_HOME", folder)
+  }
+
+  folder = settings.path("HOME/.local/share/trace-numbers")
     else fail settings.invalid("HOME", "it isn't set, so name a folder with --data")
+  full_path("HOME", folder)
+}
+
+// A relative path is refused, and not passed over, since counters may have been kept there.
+fn full_path(variable: Literal, folder: Path) -> Path {
+  if folder.display().starts_with("/") { return folder }
+  fail settings.invalid(
+    variable,
+    "it doesn't start with /, so mend it or name a folder with --data",
+  )
 }
 
 fn calendar_for(options: Options) -> Calendar {

@@ -91,9 +91,9 @@ test "a prefix can't be added twice" with scenarios {
 test "the state is under the home folder, unless another is named" with scenarios {
   on_new_machine(() => {
     input = "add\n12345678\nAcme\n"
-    expect run_command("HOME=ann", input: input).exit_code == 0
-    expect read_file("ann/.local/share/trace-numbers/12345678/originator.json") is not none
-    expect run_command("HOME=ann XDG_DATA_HOME=/xdg", input: input).exit_code == 0
+    expect run_command("HOME=/ann", input: input).exit_code == 0
+    expect read_file("/ann/.local/share/trace-numbers/12345678/originator.json") is not none
+    expect run_command("HOME=/ann XDG_DATA_HOME=/xdg", input: input).exit_code == 0
     expect read_file("/xdg/trace-numbers/12345678/originator.json") is not none
   })
 }
@@ -325,9 +325,9 @@ test "a batch that's shown again after a crash survives a power cut" with scenar
 }
 
 test "whatever fails in the very first session, later batches survive a power cut" with scenarios {
-  command = "HOME=ann --day 2027-01-07"
+  command = "HOME=/ann --day 2027-01-07"
   on_new_machine(() => {
-    write_file("ann/.profile", "")
+    write_file("/ann/.profile", "")
     _ = simulate(() => run_command(command, input: "add\n12345678\nAcme\n"))
     input = "add\n12345678\nAcme\n12345678\n1\ny\n"
     expect runs_in(run_command(command, input: input).stdout) == ["123456780000001"]

@@ -67,6 +67,13 @@ if grep -F 123456780000009 first; then echo 'that number was issued twice'; exit
 session 08 12345678 1 y
 expect_text out '  123456780000014'
 
+# An originator whose folder can't be entered, here a link to elsewhere, holds up no other.
+mkdir elsewhere
+ln -s ../elsewhere data/00000042
+session 08 12345678 1 y
+expect_text out "00000042  (its file can't be read)"
+expect_text out '  123456780000015'
+
 # A `~` that no shell has expanded mustn't give each working folder its own counters.
 for place in here there; do
   mkdir "$place"

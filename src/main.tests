@@ -1,4 +1,6 @@
 // These tests run the real main on a simulated machine.
+import file_details
+import io
 import tasks
 import time
 import extra/tui
@@ -435,6 +437,34 @@ test "a damaged file issues nothing, and is left as it is" with scenarios {
     expect result.exit_code == 1 and result.stderr.contains("originator.json is damaged")
     expect runs_in(result.stdout).is_empty() and read_file(acme_file) == damaged
   })
+}
+
+type Obstacle = closed_folder | list_only_folder | closed_file | link_out | link_loop | dead_link
+
+test "an originator that can't be read is marked, and holds up no other" with scenarios {
+  obstacle = each(Obstacle.all)
+  (folder, file): (Path, Path) = ("data/00000042", "data/00000042/originator.json")
+  with_acme(() => {
+    _ = run_session("add\n00000042\nBolt\n")
+    match obstacle {
+      :closed_folder => file_details.chmod(folder, 0o000)
+      :list_only_folder => file_details.chmod(folder, 0o600)
+      :closed_file => file_details.chmod(file, 0o000)
+      :link_out => replace_by_link(folder, "/tmp")
+      :link_loop => replace_by_link(folder, "00000042")
+      :dead_link => replace_by_link(file, "gone")
+    }
+
+    result = run_session("12345678\n1\ny\n00000042\n1\ny\n")
+    expect result.stdout.contains("00000042  (its file can't be read)")
+    expect runs_in(result.stdout) == ["123456780000001"] and result.stdout.contains("Recorded")
+    expect result.exit_code == 1 and result.stderr.contains("data/00000042")
+  })
+}
+
+fn replace_by_link(path: Path, target: Path) {
+  io.remove_tree(path)
+  file_details.make_symlink(target, path)
 }
 
 test "a session never saves over a file that it hasn't seen" with scenarios {

@@ -44,6 +44,9 @@ fn encode(originator: Originator) -> Text { "{json.encode(originator)}\n" }
 
 // The prefixes of all the originators, in order. A crash in `add` can leave a folder with no file.
 pub fn Store.prefixes(self) -> List<Prefix> {
+  // Nothing that's wrong with one originator keeps the others from being listed.
+  claim if fails { io.list_names failed _ }
+
   var prefixes = List<Prefix>()
   for name in io.list_names(@folder) {
     prefix = Prefix.of(name) else continue

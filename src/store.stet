@@ -50,7 +50,10 @@ pub fn Store.prefixes(self) -> List<Prefix> {
   var prefixes = List<Prefix>()
   for name in io.list_names(@folder) {
     prefix = Prefix.of(name) else continue
-    if io.exists(@file_of(prefix)) { prefixes.push(prefix) }
+
+    // One that can't be looked at is listed, so that nobody takes it for missing.
+    may_exist = io.exists(@file_of(prefix)) catch _ { true }
+    if may_exist { prefixes.push(prefix) }
   }
 
   prefixes

@@ -14,6 +14,18 @@
 - **Do clerks on several machines share one data folder?** We take it that they don't. On NFS or
   SMB, the lock on an originator's folder may only keep out sessions on the same machine, so two
   machines could issue the same numbers. If that's needed, it takes a lock file, tried on the share.
+- **Do clerks have separate accounts?** We take it that they share one, or all name one folder with
+  `--data` that all of them can write to. The default folder belongs to the account, so two clerks
+  who each added the same originator would get the same numbers. Requiring `--data` would end that.
+- **What should happen if an originator's state is lost or rolled back?** We trust the data folder.
+  An originator whose file is gone leaves the menu, and adding it again starts at 0000001. An older
+  copy, or an edit that leaves the file valid, is believed. Each can reissue that day's numbers. A
+  checksum would catch edits, and adding could ask for the last number that was sent, but only a
+  record that's kept elsewhere would catch an older copy.
+- **Will scripts pipe in their answers without reading the questions?** We take it that they won't.
+  If an earlier batch is still reserved, the size is rejected as an answer, and the script's `y` or
+  `n` then settles that batch, with exit code 0. So it could reuse or release numbers that were
+  sent. The alternative is to ask about an earlier batch in other words than `y` and `n`.
 
 ## Rules that must always hold
 1. No trace number is issued twice for the same originator and settlement day, across wraps and
@@ -39,5 +51,6 @@
 - A batch size is typed as plain digits. A bad answer to any question is asked for again, and Enter
   alone neither records nor abandons a batch.
 - Esc at the menu, Ctrl-C, Ctrl-D and the end of the input all end the session.
-- An originator whose file can't be read is marked in the menu. Picking it ends the session with the
-  reason, and the others work as usual.
+- An originator whose file or folder can't be read is marked in the menu. Picking it ends the session
+  with the reason, and the others work as usual. A link that leads out of the data folder isn't
+  followed, so it counts as unreadable.

@@ -32,10 +32,11 @@ Without a terminal, each question is a line of output and each answer is a line 
 
     printf '%s\n' add 12345678 'Acme Payroll' 12345678 250 y quit | tmp/trace-numbers --data tmp/demo
 
-A script that does real work has to read the questions, since it may be asked about an earlier batch.
+A script that does real work has to read the questions. If an earlier batch is still reserved, it's
+shown that batch's numbers, and its `y` or `n` records or abandons that batch.
 
 The exit code is 1 after an error or if the session ends with its batch unanswered, 2 for a bad
-option or setting, and otherwise 0.
+option or setting, and otherwise 0, even if a batch was refused or an originator was in use.
 
 ## What's proved
 
@@ -59,7 +60,9 @@ option or setting, and otherwise 0.
 - Locking, reserving, recording and abandoning each save before they succeed, and only to the file
   that was read after that originator was locked. Reserving changes nothing but the reserved batch.
 - Each of those saves repeats what was read, or reserves, records or abandons one batch. None forgets
-  a used number. Adding an originator never replaces a file, and nothing else writes or removes one.
+  a used number that was read, and each first checks that the file holds what the session last read
+  or saved.
+- Adding an originator never replaces a file, and nothing else writes or removes one.
 - A file that holds what was saved reads back as the same state.
 
 ## Where the proofs stop
@@ -71,6 +74,7 @@ a kill would. So these are only tested:
 - That a saved file is what the next session finds, after kills, power cuts and failing disks.
 - That sessions which run at once never get the same number.
 - That each originator has its own path in the data folder, and which folder that is.
+- That an originator which can't be read doesn't hold up the others.
 - Which settlement day `--day` or the clock gives.
 - That the menu lists every originator under the right name, and that keys at a terminal do what the
   screen says.
@@ -79,5 +83,12 @@ a kill would. So these are only tested:
 ## What's checked at run time
 
 A saved file is checked each time that it's read. One that's malformed, contradicts itself or belongs
-to another originator is refused and left as it is. An older copy that's put back in its place can't
-be detected, and nor can a file that's deleted and then added again. Either would reissue numbers.
+to another originator is refused and left as it is. So is one that something else changes while a
+session is working on it, unless the change comes in the very instant of a save. Close every session
+before you move or restore the data folder.
+
+These aren't detected, and each would reissue numbers:
+
+- An older copy that's put back between sessions.
+- A file that's edited or damaged, but is still valid.
+- An originator that's added again, after its file was deleted or in another data folder.

@@ -88,6 +88,9 @@ pub fn Pool.draw(edit self, counter: Sequence, size: BatchSize) -> List<Run> {
   var drawn = List<Run>(), wanted: Int = size
   while wanted > 0 {
     invariant total(drawn) == size - wanted and total(@runs) + total(drawn) == total(old @runs)
+
+    // What has been drawn is in turn, and comes before all that is left, so the next run can
+    // follow.
     invariant is_in_turn(drawn, counter)
     invariant every taken in drawn { comes_before(taken, @runs, counter) }
 

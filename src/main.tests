@@ -205,6 +205,28 @@ test "a batch with no answer stays reserved for its own day" (is_sent: Bool) wit
   })
 }
 
+fn leave_reserved() { expect run_session("12345678\n250\n").exit_code == 1 }
+
+const earlier_batch = """
+  This batch was never recorded or abandoned. Find out whether its file was sent.
+  Still reserved: 250 numbers for Acme, settling on 2027-01-07:
+    123456780000001 to 123456780000250
+  Type sent to record this batch, or abandon to release it:
+
+  """
+
+test "answers that were meant for a new batch don't settle an earlier one" with scenarios {
+  reply = each("y", "n")
+  with_acme(() => {
+    leave_reserved()
+    result = run_session("12345678\n40\n{reply}\nquit\n")
+    expect run_session("quit\n").stdout.contains("Acme (batch reserved)")
+    expect result.exit_code == 1 and result.stdout.contains(earlier_batch)
+    expect result.stdout.count("Type sent or abandon.\n") == 3
+    expect not result.stdout.contains(each("\nReserved", "\nRecorded", "\nAbandoned"))
+  })
+}
+
 // Types at a running session, and waits for it to print the text.
 fn answer(session: HostProcess, typed: Str, expected: Str) {
   seen = session.stdout().size

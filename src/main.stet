@@ -28,9 +28,19 @@ claim before issuing.show(shown) {
 
 claim never uses trace_number.format except [issuing.show]
 
-// Only a clerk's answer settles a batch. No error or interruption does.
-claim before Reservation.record(_) { last clerk.confirm returned true }
-claim before Reservation.release(_) { last clerk.confirm returned false }
+// Only a clerk's answer settles a batch. No error or interruption does. A yes or a no only counts
+// for a batch that was reserved since the originator was picked, and an earlier one takes a word.
+claim before Reservation.record(_) inside issuing.serve {
+  if Locked.reserve returned _ { last clerk.confirm returned true } else { was_typed("sent") }
+}
+
+claim before Reservation.release(_) inside issuing.serve {
+  if Locked.reserve returned _ { last clerk.confirm returned false } else { was_typed("abandon") }
+}
+
+spec fn was_typed(word: Str) -> Bool {
+  last clerk.ask returned typed and typed.lower_ascii() == word
+}
 
 // No save forgets a number that was used in the file that it replaces.
 claim before Locked.save(saved) {

@@ -22,10 +22,6 @@
   copy, or an edit that leaves the file valid, is believed. Each can reissue that day's numbers. A
   checksum would catch edits, and adding could ask for the last number that was sent, but only a
   record that's kept elsewhere would catch an older copy.
-- **Will scripts pipe in their answers without reading the questions?** We take it that they won't.
-  If an earlier batch is still reserved, the size is rejected as an answer, and the script's `y` or
-  `n` then settles that batch, with exit code 0. So it could reuse or release numbers that were
-  sent. The alternative is to ask about an earlier batch in other words than `y` and `n`.
 
 ## Rules that must always hold
 1. No trace number is issued twice for the same originator and settlement day, across wraps and
@@ -37,6 +33,8 @@
    gets exactly as many numbers as were asked for.
 5. Numbers that a clerk has seen stay reserved until a clerk records or abandons them, even if the
    program is killed or the power fails.
+6. A batch left by an earlier session is recorded only after `sent`, and abandoned only after
+   `abandon`.
 
 ## Other rules
 - Abandoning a batch leaves the counter where it was, so the next batch starts with the same number.
@@ -50,6 +48,9 @@
   blank or have control characters.
 - A batch size is typed as plain digits. A bad answer to any question is asked for again, and Enter
   alone neither records nor abandons a batch.
+- `sent` and `abandon` count only as whole words, in either case, with any spaces around them. Any
+  other answer about an earlier batch gets "Type sent or abandon." Neither word settles a batch that
+  was just reserved.
 - Esc at the menu, Ctrl-C, Ctrl-D and the end of the input all end the session.
 - An originator whose file or folder can't be read is marked in the menu. Picking it ends the session
   with the reason, and the others work as usual. A link that leads out of the data folder isn't

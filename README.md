@@ -20,7 +20,13 @@ numbers and shows them. Answer `y` once the file is sent, or `n` to abandon the 
 
 A batch that wraps or skips used numbers is shown as several runs, one to a line. If the program
 stops before you answer, the batch stays reserved, and the next clerk to pick that originator is
-asked about it first.
+asked about it first, in other words:
+
+    This batch was never recorded or abandoned. Find out whether its file was sent.
+    Still reserved: 250 numbers for Acme Payroll, settling on 2027-01-07:
+      123456780000001 to 123456780000250
+    Type sent to record this batch, or abandon to release it: sent
+    Recorded 250 numbers as sent.
 
 - `--day 2027-01-08` sets the settlement day, which is otherwise today's local date.
 - `--data FOLDER` says where the state is kept. The default is trace-numbers in `$XDG_DATA_HOME`,
@@ -32,8 +38,9 @@ Without a terminal, each question is a line of output and each answer is a line 
 
     printf '%s\n' add 12345678 'Acme Payroll' 12345678 250 y quit | tmp/trace-numbers --data tmp/demo
 
-A script that does real work has to read the questions. If an earlier batch is still reserved, it's
-shown that batch's numbers, and its `y` or `n` records or abandons that batch.
+A script that does real work has to read the questions. If an earlier batch is still reserved, its
+size and its `y` or `n` are rejected, and it gets no new numbers. The ones that it's shown are the
+earlier batch's, under "Still reserved".
 
 The exit code is 1 after an error or if the session ends with its batch unanswered, 2 for a bad
 option or setting, and otherwise 0, even if a batch was refused or an originator was in use.
@@ -45,7 +52,9 @@ option or setting, and otherwise 0, even if a batch was refused or an originator
 - What's printed for a batch is a heading and then all of its runs, each from its first number to its
   last. Every number is fifteen digits: that originator's prefix, and then the sequence number.
 - A batch is only shown once its reservation has been saved, and the clerk is only asked about it
-  once all of it has been printed. It's only recorded after a yes, and only abandoned after a no.
+  once all of it has been printed.
+- A batch that was just reserved is only recorded after a yes, and only abandoned after a no. One that
+  an earlier session left is only recorded after `sent`, and only abandoned after `abandon`.
 
 **Which numbers a batch gets**
 - It has exactly as many as were asked for. None is in it twice, and none has been recorded for that

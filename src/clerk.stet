@@ -8,6 +8,8 @@ import terminal { NoTerminal }
 import unicode
 import extra/prompt
 
+const utf8_hint = "That isn't UTF-8 text."
+
 // One line of a menu. The clerk can pick it by typing its key.
 pub data Choice { key: Text, label: Text }
 
@@ -36,12 +38,14 @@ pub fn ask_for<T: Owned>(subject: Str, hint: Str, parse: fn(Str) -> T?) -> T? {
   }
 }
 
-fn ask(question: Str) -> Text {
+// Returns the answer without the spaces around it. One that isn't text gets the hint.
+pub fn ask(question: Str, not_text_hint: Str = utf8_hint) -> Text {
   claim if succeeds {
     (last edit_line returned result) or (last read_answer returned result)
   }
 
-  on_terminal(screen => with ScreenIo = screen { edit_line(question) }) else read_answer(question)
+  on_terminal(screen => with ScreenIo = screen { edit_line(question) })
+    else read_answer(question, not_text_hint)
 }
 
 // Returns the index of the choice.
@@ -97,7 +101,7 @@ fn select(title: Str, choices: [Choice]) -> Size {
   menu.select() else fail Interrupted {}
 }
 
-fn read_answer(question: Str) -> Text {
+fn read_answer(question: Str, not_text_hint: Str = utf8_hint) -> Text {
   claim if succeeds {
     last io.read_stdin_line returned some(line)
       and line.utf8() is some(typed)
@@ -108,7 +112,7 @@ fn read_answer(question: Str) -> Text {
     tell(question)
     line = io.read_stdin_line(system.no_limit) else fail Interrupted {}
     if line.utf8() is some(answer) { return unicode.trim(answer) }
-    tell("That isn't UTF-8 text.")
+    tell(not_text_hint)
   }
 }
 

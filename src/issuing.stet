@@ -10,6 +10,7 @@ import ./store { InUse, Locked, Reservation, Store }
 import ./trace_number { Prefix }
 
 const size_hint = "A batch size is a whole number from 1 to 9999999."
+const verdict_hint = "Type sent or abandon."
 
 // Where the settlement day comes from.
 pub type Calendar = fixed(Date) | local(Zone)
@@ -26,6 +27,12 @@ fn Calendar.day(self) -> Date {
 // The clerk has left while a batch was waiting for an answer.
 pub data StillReserved { prefix: Prefix }
 
+// Whether the clerk has just asked for a batch, or an earlier session left it reserved.
+table Origin    | label: Str {
+  just_reserved | "Reserved"
+  left_reserved | "Still reserved:"
+}
+
 pub fn serve(data: Store, prefix: Prefix, calendar: Calendar) {
   locked = data.lock(prefix) catch InUse {} {
     return tell("Another session is working on {prefix}. Try again when it has finished.")
@@ -34,7 +41,7 @@ pub fn serve(data: Store, prefix: Prefix, calendar: Calendar) {
   if locked.originator.reserved is none { return issue_batch(locked, calendar) }
 
   tell("This batch was never recorded or abandoned. Find out whether its file was sent.")
-  settle(locked.resume())
+  settle(locked.resume(), :left_reserved)
 }
 
 fn issue_batch(take locked: Locked, calendar: Calendar) {
@@ -58,17 +65,16 @@ fn issue_batch(take locked: Locked, calendar: Calendar) {
     )
   }
 
-  settle(reservation)
+  settle(reservation, :just_reserved)
 }
 
 fn parse_size(typed: Str) -> BatchSize? { BatchSize.of(try typed.parse_digits(10)) }
 
 // Shows a batch's numbers, and records or releases it as the clerk says.
-fn settle(take reservation: Reservation) {
+fn settle(take reservation: Reservation, origin: Origin) {
   // The clerk is only asked once all of this batch's numbers have been printed.
-  claim before clerk.confirm(_) {
-    last show(shown) returned _ and identical(shown, old reservation.locked.originator)
-  }
+  claim before clerk.confirm(_) { was_shown(old reservation.locked.originator) }
+  claim before clerk.ask(_, _) { was_shown(old reservation.locked.originator) }
 
   claim if succeeds {
     Reservation.record returned _ or Reservation.release returned _
@@ -77,8 +83,11 @@ fn settle(take reservation: Reservation) {
   batch = reservation.batch()
   prefix = copy reservation.locked.originator.prefix
   is_sent = {
-    show(reservation.locked.originator)
-    clerk.confirm("Record this batch as sent? (n abandons it)")
+    show(reservation.locked.originator, origin)
+    match origin {
+      :just_reserved => clerk.confirm("Record this batch as sent? (n abandons it)")
+      :left_reserved => ask_if_sent()
+    }
   } catch e {
     reservation.postpone()
     if e is Interrupted(_) { fail StillReserved { prefix } }
@@ -94,23 +103,39 @@ fn settle(take reservation: Reservation) {
   }
 }
 
+spec fn was_shown(originator: Originator) -> Bool {
+  last show(shown, _) returned _ and identical(shown, originator)
+}
+
+// This takes no y or n, which may have been typed ahead or piped in for a new batch.
+fn ask_if_sent() -> Bool {
+  question = "Type sent to record this batch, or abandon to release it:"
+  loop {
+    match clerk.ask(question, not_text_hint: verdict_hint).lower_ascii() {
+      "sent" => return true
+      "abandon" => return false
+      else => tell(verdict_hint)
+    }
+  }
+}
+
 // Prints a heading, and then all of the batch's runs under its own prefix, and nothing else.
-fn show(originator: Originator) {
+fn show(originator: Originator, origin: Origin) {
   proved require originator.reserved is not none
   claim if succeeds {
     originator.reserved is some(batch)
       and io.printed()
-        == "{heading(originator.name, batch)}\n".bytes
+        == "{heading(originator.name, batch, origin)}\n".bytes
           + listing(originator.prefix, originator.reserved_runs())
   }
 
   batch = originator.reserved else panic("a batch is reserved")
-  tell(heading(originator.name, batch))
+  tell(heading(originator.name, batch, origin))
   show_runs(originator.prefix, originator.reserved_runs())
 }
 
-fn heading(name: Name, batch: Batch) -> Text {
-  "Reserved {numbers(batch.size)} for {name}, settling on {batch.day}:"
+fn heading(name: Name, batch: Batch, origin: Origin) -> Text {
+  "{origin.label} {numbers(batch.size)} for {name}, settling on {batch.day}:"
 }
 
 spec fn listing(prefix: Prefix, runs: [Run]) -> [u8] {

@@ -20,9 +20,9 @@ claim before Locked.reserve(_, batch) {
 }
 
 // Only the picked originator's numbers are shown, and only once their reservation has been saved.
-claim before issuing.show(shown) { session.is_picked(shown.prefix) }
+claim before issuing.show(shown, _) { session.is_picked(shown.prefix) }
 
-claim before issuing.show(shown) {
+claim before issuing.show(shown, _) {
   last Locked.save(saved) returned _ and identical(saved.originator, shown)
 }
 

@@ -198,7 +198,8 @@ test "a batch with no answer stays reserved for its own day" (is_sent: Bool) wit
     left = run_session("12345678\n3\n")
     expect left.exit_code == 1 and left.stderr.contains("the batch is still reserved")
 
-    output = run_session(if is_sent { "12345678\ny\n" } else { "12345678\nn\n" }, day: 8).stdout
+    reply = if is_sent { "sent" } else { "abandon" }
+    output = run_session("12345678\n{reply}\n", day: 8).stdout
     expect output.contains("Acme (batch reserved)") and output.contains("settling on 2027-01-07")
     expect runs_in(output) == ["123456780000001 to 123456780000003"]
     expect send(9_999_997).is_empty() == is_sent
@@ -224,6 +225,50 @@ test "answers that were meant for a new batch don't settle an earlier one" with 
     expect result.exit_code == 1 and result.stdout.contains(earlier_batch)
     expect result.stdout.count("Type sent or abandon.\n") == 3
     expect not result.stdout.contains(each("\nReserved", "\nRecorded", "\nAbandoned"))
+  })
+}
+
+test "an earlier batch is recorded after the word sent, and a new one after y" with scenarios {
+  with_acme(() => {
+    leave_reserved()
+    result = run_session("12345678\n\nyes\ns\n SENT \n12345678\n40\ny\nquit\n")
+    (before, after) = result.stdout.cut_text("Recorded 250 numbers as sent.\n")
+    rest = after else panic("the earlier batch is recorded")
+    expect before.count("Type sent or abandon.\n") == 3 and result.exit_code == 0
+    expect runs_in(rest) == ["123456780000251 to 123456780000290"]
+    expect rest.contains("Recorded 40 numbers as sent.")
+  })
+}
+
+test "an earlier batch is released after the word abandon, even on another day" with scenarios {
+  with_acme(() => {
+    leave_reserved()
+    reply = each("abandon", "\tAbanDON \r")
+    output = run_session("12345678\n{reply}\n12345678\n1\ny\nquit\n", day: 8).stdout
+    expect output.contains("{earlier_batch}Abandoned the batch, and released 250 numbers.\n")
+    expect output.contains("settling on 2027-01-08:\n  123456780000001\n")
+    expect output.contains("Recorded 1 number as sent.")
+  })
+}
+
+test "any other answer about an earlier batch gets the hint and the question" with scenarios {
+  reply = each("no", "a", "sen", "sent it", "not sent", "abandoned", "sent abandon", "ſent")
+  with_acme(() => {
+    leave_reserved()
+    before = read_file(acme_file)
+    result = run_session(concat(["12345678\n{reply}\nsent", [0xff], "\n"]))
+    again = "Type sent or abandon.\nType sent to record this batch, or abandon to release it:\n"
+    expect result.stdout.ends_with("{earlier_batch}{again}{again}")
+    expect result.exit_code == 1 and read_file(acme_file) == before
+  })
+}
+
+test "a batch that was just reserved takes y or n, and not sent or abandon" with scenarios {
+  with_acme(() => {
+    output = run_session("12345678\n3\nsent\nabandon\ny\nquit\n").stdout
+    expect output.contains("\nReserved 3 numbers for Acme, settling on 2027-01-07:\n")
+    expect output.count("Type y or n.") == 2 and output.contains("Recorded 3 numbers as sent.")
+    expect runs_in(output) == ["123456780000001 to 123456780000003"]
   })
 }
 
@@ -304,10 +349,10 @@ test "whatever fails, adding an originator is all or nothing" with scenarios {
   })
 }
 
-// Records the reserved batch if there is one, and returns its numbers. Otherwise the "y" is
+// Records the reserved batch if there is one, and returns its numbers. Otherwise the "sent" is
 // rejected as a batch size.
 fn record_reserved() -> List<Text> {
-  result = run_session("12345678\ny\n")
+  result = run_session("12345678\nsent\n")
   expect result.exit_code == 0
   runs_in(result.stdout)
 }
@@ -333,7 +378,7 @@ test "whatever fails, an abandoned batch is released in full or stays reserved" 
   with_acme(() => {
     _ = send(9_999_998, day: 6)
     output = simulate(() => run_session("12345678\n3\nn\n")).stdout
-    resumed = runs_in(run_session("12345678\nn\n").stdout)
+    resumed = runs_in(run_session("12345678\nabandon\n").stdout)
     expect resumed.is_empty() or (resumed == wrapped_batch and not output.contains("Abandoned"))
     expect send(3) == wrapped_batch
   })
@@ -367,7 +412,7 @@ test "whatever fails while clerks work at once, no number is in two batches" wit
 
     // A batch that was left reserved is shown again, so each one is counted only once.
     var batches = Set.of(outputs.map(output => numbers_in(output)))
-    batches.add(numbers_in(run_session("12345678\ny\n").stdout))
+    batches.add(numbers_in(run_session("12345678\nsent\n").stdout))
     power_loss()
     batches.add(numbers_in(run_session("12345678\n3\ny\n").stdout))
 
@@ -434,7 +479,7 @@ test "an odd name or day is saved, and read back by the next session" with scena
   on_new_machine(() => {
     command = "--data data --day {day}"
     _ = run_command(command, input: "add\n12345678\n{name}\n12345678\n2\ny\n12345678\n1\n")
-    output = run_session("12345678\ny\n").stdout
+    output = run_session("12345678\nsent\n").stdout
     expect output.contains("for {name}, settling on {day}:\n  123456780000003\n")
     expect run_command(command, input: "12345678\n").stdout.contains("9,999,996 numbers left")
   })
@@ -454,7 +499,7 @@ test "a damaged file issues nothing, and is left as it is" with scenarios {
   )
   with_acme(() => {
     write_file(acme_file, damaged)
-    result = run_session("add\n12345678\nAcme\n12345678\ny\n")
+    result = run_session("add\n12345678\nAcme\n12345678\nsent\n")
     expect result.stdout.contains("12345678  (its file can't be read)")
     expect result.exit_code == 1 and result.stderr.contains("originator.json is damaged")
     expect runs_in(result.stdout).is_empty() and read_file(acme_file) == damaged
@@ -597,6 +642,25 @@ test "Ctrl-C or Ctrl-D at the last question leaves the batch reserved" with scen
   })
 }
 
+test "on a terminal, an earlier batch takes a whole word too" with scenarios {
+  key = each("\u{3}", "\u{4}")
+  (reply, outcome) = each(("sent", "Recorded 250 numbers"), (" Abandon ", "released 250 numbers"))
+  question = earlier_batch.trim()
+  with_acme(() => {
+    leave_reserved()
+    first = start_on_terminal()
+    press(first, "\r", question)
+    press(first, "y\r", "Type sent or abandon.\nType sent to record this batch")
+    first.type_text(key)
+    expect first.wait_for_exit(5s) == 1
+
+    second = start_on_terminal()
+    expect screen(second).contains("Acme (batch reserved)")
+    press(second, "\r", question)
+    press(second, "{reply}\r", outcome)
+  })
+}
+
 test "a terminal that can't be drawn on gets plain lines" with scenarios {
   with_acme(() => {
     session = start_command("TERM=dumb {arguments()}", has_terminal: true)
@@ -708,7 +772,7 @@ test "sessions agree with a plain list of used numbers" (visits: Visits) with sc
       batch = in_turn[..visit.size]
       expect numbers_in(output, prefix) == batch
       if visit.verdict is :unanswered {
-        expect numbers_in(run_session("{prefix}\ny\n", day: 9).stdout, prefix) == batch
+        expect numbers_in(run_session("{prefix}\nsent\n", day: 9).stdout, prefix) == batch
       }
 
       if visit.verdict is not :abandoned {

@@ -43,7 +43,11 @@ expect_text out 'Another session is working on 12345678'
 kill -KILL "$clerk"
 wait "$clerk" 2> /dev/null || true
 exec 3>&-
-session 08 12345678 y 12345678 1 y
+code=0
+session 08 12345678 40 y quit 2> err || code=$?
+[ "$code" = 1 ]
+expect_text out 'Still reserved: 2 numbers'
+session 08 12345678 sent 12345678 1 y
 expect_text out '123456780000006 to 123456780000007'
 expect_text out '  123456780000008'
 

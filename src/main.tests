@@ -10,6 +10,7 @@ import server/scenarios {
 }
 
 const acme_file = "data/12345678/originator.json"
+const acme_path: Path = "data/12345678/originator.json"
 
 fn on_new_machine(scene: fn()) { scenarios.run(main, autostart: false, scene) }
 
@@ -503,6 +504,25 @@ test "a damaged file issues nothing, and is left as it is" with scenarios {
     expect result.stdout.contains("12345678  (its file can't be read)")
     expect result.exit_code == 1 and result.stderr.contains("originator.json is damaged")
     expect runs_in(result.stdout).is_empty() and read_file(acme_file) == damaged
+  })
+}
+
+const already_added = "Not added: there's already an originator with the prefix 12345678.\n"
+
+test "an originator whose file is gone issues nothing until it's put back" with scenarios {
+  with_acme(() => {
+    _ = send(250)
+    _ = run_session("add\n87654321\nBolt\n")
+    io.rename(acme_path, "elsewhere.json")
+
+    result = run_session("add\n12345678\nAcme\n87654321\n2\ny\n12345678\n5\ny\n")
+    expect runs_in(result.stdout) == ["876543210000001 to 876543210000002"]
+    expect result.stdout.contains("12345678  (its file can't be read)")
+    expect result.stdout.contains(already_added) and result.exit_code == 1
+    expect result.stderr.contains("{acme_file} is missing. Put it back")
+
+    io.rename("elsewhere.json", acme_path)
+    expect send(5) == ["123456780000251 to 123456780000255"]
   })
 }
 

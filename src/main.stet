@@ -8,6 +8,7 @@ import time { Date }
 import zone
 import ./clerk
 import ./issuing { Calendar, StillReserved }
+import ./originator { Originator }
 import ./session
 import ./store { Changed, Damaged, Locked, Reservation, Store }
 import ./trace_number
@@ -55,6 +56,9 @@ claim before Locked.save(saved) {
   (last Store.load(_, _) returned loaded and identical(saved.originator, loaded.originator))
     or (last Locked.save(earlier) returned _ and saved.is_step_from(earlier))
 }
+
+// Only adding an originator starts a counter afresh.
+claim never uses Originator.new except [Store.add]
 
 // Nothing else changes a file, and each of these has claims about what it saves.
 claim never uses files except [

@@ -10,6 +10,7 @@ import server/scenarios {
 }
 
 const acme_file = "data/12345678/originator.json"
+const acme_folder: Path = "data/12345678"
 const acme_path: Path = "data/12345678/originator.json"
 
 fn on_new_machine(scene: fn()) { scenarios.run(main, autostart: false, scene) }
@@ -523,6 +524,41 @@ test "an originator whose file is gone issues nothing until it's put back" with 
 
     io.rename("elsewhere.json", acme_path)
     expect send(5) == ["123456780000251 to 123456780000255"]
+  })
+}
+
+type Loss = deleted | renamed | folder_emptied
+type Step = send_one | add_again | lose_file(Loss) | put_back
+type Steps = List<Step> where it.size <= 12
+
+fn lose_file(loss: Loss) {
+  match loss {
+    :deleted => io.remove(acme_path)
+    :renamed => io.rename(acme_path, "{acme_path}.bad")
+    :folder_emptied => for name in io.list_names(acme_folder) { io.remove("{acme_folder}/{name}") }
+  }
+}
+
+test "while its folder remains, an originator's numbers never restart" (steps: Steps)
+    with scenarios {
+  with_acme(() => {
+    var issued = List<Int>(), lost: Text? = none
+    for step in steps {
+      match step {
+        :send_one => {
+          result = run_session("12345678\n1\ny\n")
+          expect result.exit_code == if lost is none { 0 } else { 1 }
+          expect numbers_in(result.stdout) == if lost is none { [issued.size + 1] } else { [] }
+          issued.extend(numbers_in(result.stdout))
+        }
+        :add_again => expect run_session("add\n12345678\nAcme\n").stdout.contains(already_added)
+        :lose_file(loss) => if lost is none {
+          lost = read_file(acme_file)
+          lose_file(loss)
+        }
+        :put_back => if lost.take() is some(contents) { write_file(acme_file, contents) }
+      }
+    }
   })
 }
 

@@ -60,6 +60,11 @@ pub fn Store.prefixes(self) -> List<Prefix> {
 }
 
 pub fn Store.add(self, prefix: Prefix, name: Name) {
+  // A counter only starts afresh for a prefix that has no folder, whatever is or isn't in one.
+  claim before Originator.new(fresh, _) {
+    last io.stat(path) returned found and path == @folder_of(fresh) and found?.kind != :folder
+  }
+
   // It never replaces a file, which would forget that originator's used numbers.
   claim never uses files except [io.make_folders, io.save_new, io.sync_parent]
   claim before io.save_new(path, contents, _) {

@@ -17,11 +17,6 @@
 - **Do clerks have separate accounts?** We take it that they share one, or all name one folder with
   `--data` that all of them can write to. The default folder belongs to the account, so two clerks
   who each added the same originator would get the same numbers. Requiring `--data` would end that.
-- **What should happen if an originator's state is lost or rolled back?** We trust the data folder.
-  An originator whose file is gone leaves the menu, and adding it again starts at 0000001. An older
-  copy, or an edit that leaves the file valid, is believed. Each can reissue that day's numbers. A
-  checksum would catch edits, and adding could ask for the last number that was sent, but only a
-  record that's kept elsewhere would catch an older copy.
 
 ## Rules that must always hold
 1. No trace number is issued twice for the same originator and settlement day, across wraps and
@@ -35,6 +30,9 @@
    program is killed or the power fails.
 6. A batch left by an earlier session is recorded only after `sent`, and abandoned only after
    `abandon`.
+7. Losing an originator's file, while its folder remains, never restarts its numbers.
+8. An add that's cut short leaves a whole originator or none, so it can be repeated.
+9. Data that an earlier version saved still opens, and a reserved batch keeps its numbers.
 
 ## Other rules
 - Abandoning a batch leaves the counter where it was, so the next batch starts with the same number.
@@ -55,3 +53,8 @@
 - An originator whose file or folder can't be read is marked in the menu. Picking it ends the session
   with the reason, and the others work as usual. A link that leads out of the data folder isn't
   followed, so it counts as unreadable.
+- Every folder in the data folder whose name is eight digits is an originator's. If it has no
+  originator.json, it counts as unreadable, its prefix can't be added, and picking it says to put the
+  file back. That goes for an empty folder too, such as one left by an earlier version's unfinished add.
+- An add that's cut short may leave a folder such as `.adding-12345678`, which isn't an originator.
+  Adding that prefix again clears it away.

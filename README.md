@@ -45,6 +45,27 @@ earlier batch's, under "Still reserved".
 The exit code is 1 after an error or if the session ends with its batch unanswered, 2 for a bad
 option or setting, and otherwise 0, even if a batch was refused or an originator was in use.
 
+## If a file is damaged or missing
+
+Each originator has a folder in the data folder, named by its prefix, and its state is the
+originator.json in it. If that's damaged or missing, the menu says "(its file can't be read)", and
+picking it gives the reason. It gets no numbers and can't be added again, so deleting a damaged file
+doesn't help. Close every session, keep a copy of whatever is left, and choose a remedy:
+
+- **Put the latest file back,** as when it was only moved or renamed. The originator carries on from
+  it, and nothing is reissued.
+- **Put an older copy back.** That forgets every batch that was reserved or recorded since the copy
+  was made. Their numbers can be reissued if you issue more for one of their settlement days. If the
+  copy has a reserved batch, it's asked about again, and abandoning one that was sent reissues it.
+- **Mend the file by hand.** Any valid file is believed, so a sent number that it no longer counts
+  as used can be reissued for that day.
+- **Remove the originator's whole folder, and add it again.** It starts afresh at 0000001, and
+  forgets all of its batches. That can reissue numbers for any settlement day that it has had a
+  batch for.
+
+After any but the first, only issue numbers for settlement days that have no forgotten batch. Mind
+the batches that were sent ahead with `--day`.
+
 ## What's proved
 
 **From the clerk's answers to the printed numbers**
@@ -71,7 +92,9 @@ option or setting, and otherwise 0, even if a batch was refused or an originator
 - Each of those saves repeats what was read, or reserves, records or abandons one batch. None forgets
   a used number that was read, and each first checks that the file holds what the session last read
   or saved.
-- Adding an originator never replaces a file, and nothing else writes or removes one.
+- Only adding an originator starts a counter afresh, and only after it has found no folder for that
+  prefix. It saves the file in a draft folder, and then renames that without replacing anything.
+  Nothing else writes or removes a file.
 - A file that holds what was saved reads back as the same state.
 
 ## Where the proofs stop
@@ -81,9 +104,11 @@ clock, and the terminal's menu and questions. They don't rule out a panic, which
 a kill would. So these are only tested:
 
 - That a saved file is what the next session finds, after kills, power cuts and failing disks.
+- That an add which is cut short leaves a whole originator or none.
 - That sessions which run at once never get the same number.
 - That each originator has its own path in the data folder, and which folder that is.
-- That an originator which can't be read doesn't hold up the others.
+- That an originator whose file is missing or can't be read stays in the menu, and doesn't hold up the
+  others.
 - Which settlement day `--day` or the clock gives.
 - That the menu lists every originator under the right name, and that keys at a terminal do what the
   screen says.
@@ -100,4 +125,4 @@ These aren't detected, and each would reissue numbers:
 
 - An older copy that's put back between sessions.
 - A file that's edited or damaged, but is still valid.
-- An originator that's added again, after its file was deleted or in another data folder.
+- An originator that's added again, after its whole folder was removed or in another data folder.

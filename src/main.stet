@@ -10,7 +10,7 @@ import ./clerk
 import ./issuing { Calendar, StillReserved }
 import ./originator { Originator }
 import ./session
-import ./store { Changed, Damaged, Locked, Reservation, Store }
+import ./store { Changed, Damaged, Locked, Missing, Reservation, Store }
 import ./trace_number
 
 // A batch belongs to the originator that was picked, and has the size that was typed.
@@ -129,6 +129,7 @@ fn main() -> u8 {
       system.FsError(problem) => report(1, "the terminal failed: {problem}")
       Changed(problem) => report(1, "{problem}")
       Damaged(problem) => report(1, "{problem}")
+      Missing(problem) => report(1, "{problem}")
       io.Error(problem) => report(1, "{problem}")
     }
   }

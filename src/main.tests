@@ -57,7 +57,7 @@ test "an originator that's added is in the next session's menu" with scenarios {
 test "the menu leaves out whatever else is in the data folder" with scenarios {
   with_acme(() => {
     menu = run_session("quit\n")
-    for stray in ["notes.txt", "backup/originator.json", "00000042/notes.txt"] {
+    for stray in ["notes.txt", "backup/originator.json", "00000042", "0000004/notes.txt"] {
       write_file("data/{stray}", "x")
     }
 
@@ -130,7 +130,7 @@ test "an originator that can't be saved is an error" with scenarios {
   on_new_machine(() => {
     set_disk_fault(:full)
     result = run_session("add\n12345678\nAcme\n")
-    expect result.exit_code == 1 and result.stderr.contains(acme_file)
+    expect result.exit_code == 1 and result.stderr.contains("data/.adding-12345678")
     expect not result.stdout.contains("Added")
   })
 }
@@ -351,6 +351,31 @@ test "whatever fails, adding an originator is all or nothing" with scenarios {
   })
 }
 
+test "whatever fails in an add, a batch that's then sent survives a power cut" with scenarios {
+  on_new_machine(() => {
+    _ = simulate(() => run_session("add\n12345678\nAcme\n"))
+    sent = send(1)
+
+    power_loss()
+    expect run_session("add\n12345678\nAcme\n").stdout.contains("Added") == sent.is_empty()
+    expect send(1) == ["12345678000000{sent.size + 1}"]
+  })
+}
+
+test "whatever fails while clerks add one prefix at once, no batch is forgotten" with scenarios {
+  on_new_machine(() => {
+    outputs = simulate(() => tasks.map(["Acme", "Bolt"], name => {
+      run_session("add\n12345678\n{name}\n12345678\n1\ny\n").stdout
+    }))
+
+    expect outputs.count(output => output.contains("Added")) <= 1
+
+    output = run_session("add\n12345678\nAcme\n12345678\nsent\n\n12345678\n1\ny\n").stdout
+    next = numbers_in(output).last() else panic("a batch is issued")
+    expect outputs.all(earlier => numbers_in(earlier).all(number => number < next))
+  })
+}
+
 // Records the reserved batch if there is one, and returns its numbers. Otherwise the "sent" is
 // rejected as a batch size.
 fn record_reserved() -> List<Text> {
@@ -527,6 +552,32 @@ test "an originator whose file is gone issues nothing until it's put back" with 
   })
 }
 
+test "removing its whole folder starts an originator afresh" with scenarios {
+  with_acme(() => {
+    _ = send(250)
+    io.remove_tree(acme_folder)
+    expect not run_session("quit\n").stdout.contains("12345678")
+    expect run_session("add\n12345678\nAcme\n").stdout.contains("Added Acme")
+    expect send(1, day: 8) == ["123456780000001"]
+  })
+}
+
+test "a file from an earlier version opens, and losing it doesn't free the prefix" with scenarios {
+  on_new_machine(() => {
+    write_file(
+      acme_file,
+      `{"prefix":"12345678","name":"Acme","counter":1,`
+        + `"reserved":{"day":"2027-01-07","size":250},"unused":{}}`,
+    )
+    output = run_session("12345678\nsent\n").stdout
+    expect output.contains("{earlier_batch}Recorded 250 numbers as sent.\n")
+
+    remove_file(acme_file)
+    expect run_session("add\n12345678\nAcme\n").stdout.contains(already_added)
+    expect read_file(acme_file) is none
+  })
+}
+
 type Loss = deleted | renamed | folder_emptied
 type Step = send_one | add_again | lose_file(Loss) | put_back
 type Steps = List<Step> where it.size <= 12
@@ -562,7 +613,14 @@ test "while its folder remains, an originator's numbers never restart" (steps: S
   })
 }
 
-type Obstacle = closed_folder | list_only_folder | closed_file | link_out | link_loop | dead_link
+type Obstacle =
+  | closed_folder
+  | list_only_folder
+  | closed_file
+  | no_file
+  | link_out
+  | link_loop
+  | dead_link
 
 test "an originator that can't be read is marked, and holds up no other" with scenarios {
   obstacle = each(Obstacle.all)
@@ -573,6 +631,7 @@ test "an originator that can't be read is marked, and holds up no other" with sc
       :closed_folder => file_details.chmod(folder, 0o000)
       :list_only_folder => file_details.chmod(folder, 0o600)
       :closed_file => file_details.chmod(file, 0o000)
+      :no_file => io.rename(file, "{folder}/notes.txt")
       :link_out => replace_by_link(folder, "/tmp")
       :link_loop => replace_by_link(folder, "00000042")
       :dead_link => replace_by_link(file, "gone")

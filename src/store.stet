@@ -1,10 +1,13 @@
 // The data folder. Each originator has a folder in it, named by its prefix, with one file that
-// holds all of its state and is only ever replaced whole.
+// holds all of its state and is only ever replaced whole. An originator lasts as long as its
+// folder, even if the file is lost.
 import file_changes { Snapshot }
 import io
 import json
 import ./originator { Batch, Name, Originator, TooLarge }
 import ./trace_number { Prefix }
+
+const file_name = "originator.json"
 
 pub type Store { folder: Path }
 
@@ -16,6 +19,15 @@ pub data Damaged { file: Text, reason: Text }
 
 pub Damaged is Shown {
   fn text(self) -> Text { "{@file} is damaged: {@reason}" }
+}
+
+// An originator's file is gone. It's never made again, since that would restart its numbers.
+pub data Missing { file: Text }
+
+pub Missing is Shown {
+  fn text(self) -> Text {
+    "{@file} is missing. Put it back, since it says which numbers have been sent"
+  }
 }
 
 // Something else replaced or removed a file while this session had it locked.
@@ -35,14 +47,21 @@ pub fn Store.open(folder: Path) -> Store {
 
 fn Store.folder_of(self, prefix: Prefix) -> Path { "{@folder}/{prefix}" }
 
-fn Store.file_of(self, prefix: Prefix) -> Path { "{@folder_of(prefix)}/originator.json" }
+fn Store.file_of(self, prefix: Prefix) -> Path { "{@folder_of(prefix)}/{file_name}" }
+
+// Where a new originator's folder is filled, before it gets its name.
+fn Store.draft_of(self, prefix: Prefix) -> Path { "{@folder}/.adding-{prefix}" }
+
+fn Store.draft_file_of(self, prefix: Prefix) -> Path { "{@draft_of(prefix)}/{file_name}" }
+
+fn Store.has_folder(self, prefix: Prefix) -> Bool { io.stat(@folder_of(prefix))?.kind == :folder }
 
 // The folder is locked, and not the file, because each save puts a new file at that name.
 fn Store.lock_of(self, prefix: Prefix) -> Path { "{@folder_of(prefix)}/" }
 
 fn encode(originator: Originator) -> Text { "{json.encode(originator)}\n" }
 
-// The prefixes of all the originators, in order. A crash in `add` can leave a folder with no file.
+// The prefixes of all the originators, in order.
 pub fn Store.prefixes(self) -> List<Prefix> {
   // Nothing that's wrong with one originator keeps the others from being listed.
   claim if fails { io.list_names failed _ }
@@ -52,7 +71,7 @@ pub fn Store.prefixes(self) -> List<Prefix> {
     prefix = Prefix.of(name) else continue
 
     // One that can't be looked at is listed, so that nobody takes it for missing.
-    may_exist = io.exists(@file_of(prefix)) catch _ { true }
+    may_exist = @has_folder(prefix) catch _ { true }
     if may_exist { prefixes.push(prefix) }
   }
 
@@ -65,20 +84,37 @@ pub fn Store.add(self, prefix: Prefix, name: Name) {
     last io.stat(path) returned found and path == @folder_of(fresh) and found?.kind != :folder
   }
 
-  // It never replaces a file, which would forget that originator's used numbers.
-  claim never uses files except [io.make_folders, io.save_new, io.sync_parent]
-  claim before io.save_new(path, contents, _) {
-    path == @file_of(prefix) and contents == encode(Originator.new(prefix, name)).bytes
+  // It only writes to the draft, and never replaces an originator's folder with it, which would
+  // forget that originator's used numbers.
+  claim never uses files except [
+    files.read,
+    io.lock,
+    io.make_folders,
+    io.save,
+    io.rename_new,
+    io.sync_parent,
+  ]
+  claim before io.save(path, contents, _) {
+    path == @draft_file_of(prefix) and contents == encode(Originator.new(prefix, name)).bytes
   }
 
-  claim if succeeds { io.save_new returned _ }
+  // A folder only gets its name once it has its file, so an add that's cut short leaves none.
+  claim before io.rename_new(from, to, _) {
+    from == @draft_of(prefix) and to == @folder_of(prefix) and io.save returned _
+  }
 
-  io.make_folders(@folder_of(prefix))
-  contents = encode(Originator.new(prefix, name))
-  io.save_new(@file_of(prefix), contents) catch io.Error { reason: :exists, .. } {
-    io.sync_parent(@file_of(prefix))  // Whoever added it may have stopped before syncing it.
+  claim if succeeds { io.rename_new returned _ }
+
+  // Adds take turns, so a draft that's already there is from one that was cut short.
+  _lock = io.lock("{@folder}/")
+  if @has_folder(prefix) {
+    io.sync_parent(@folder_of(prefix))  // Whoever added it may have stopped before syncing it.
     fail AlreadyAdded {}
   }
+
+  io.make_folders(@draft_of(prefix))
+  io.save(@draft_file_of(prefix), encode(Originator.new(prefix, name)))
+  io.rename_new(@draft_of(prefix), @folder_of(prefix))
 }
 
 // An originator, and the bytes that it was read from.
@@ -100,7 +136,10 @@ pub fn Store.load(self, prefix: Prefix) -> Loaded {
   }
 
   file = @file_of(prefix)
-  contents = io.read(file)
+  contents = io.read(file) catch io.Error { reason: :missing, .. } {
+    fail Missing { file: file.display() }
+  }
+
   originator = json.decode_saved<Originator>(contents) catch e {
     fail Damaged { file: file.display(), reason: "{e}" }
   }
@@ -142,8 +181,9 @@ pub fn Store.lock(self, prefix: Prefix) -> Locked {
   seen = Snapshot { bytes: contents }
   var locked = Locked { originator, file: @file_of(prefix), seen, lock }
 
-  // The last session's save may never have been synced. Saving again keeps a power cut from undoing
-  // what this session tells the clerk.
+  // An earlier session may have stopped before syncing its add or its save. Syncing the folder's
+  // name and saving again keep a power cut from undoing what this session tells the clerk.
+  io.sync_parent(@folder_of(prefix))
   locked.save()
   locked
 }

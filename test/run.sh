@@ -78,6 +78,17 @@ session 08 12345678 1 y
 expect_text out "00000042  (its file can't be read)"
 expect_text out '  123456780000015'
 
+# An originator whose file is gone can't be added again, and carries on once it's back.
+mv data/12345678/originator.json kept
+code=0
+session 08 add 12345678 Acme 12345678 1 y 2> err || code=$?
+[ "$code" = 1 ]
+expect_text out 'Not added'
+expect_text err 'data/12345678/originator.json is missing'
+mv kept data/12345678/originator.json
+session 08 12345678 1 y
+expect_text out '  123456780000016'
+
 # A `~` that no shell has expanded mustn't give each working folder its own counters.
 for place in here there; do
   mkdir "$place"

@@ -1,22 +1,7 @@
 # Notes
 
 ## Open questions about the spec
-- **Is 0000000 a sequence number?** We take it that it isn't. The sequence runs from 0000001 to
-  9999999, so an originator has 9,999,999 numbers a day.
-- **Does the counter start again each day?** We take it that it doesn't. Each originator has one
-  counter, which carries on from day to day, and that is how it comes to wrap.
-- **Which day is the settlement day?** We use the local date at the moment when the batch is
-  reserved, unless `--day` names another. Weekends and holidays aren't treated specially.
-- **What if the program stops before the clerk says whether a batch was sent?** The file may have
-  gone out, so the batch stays reserved, and whoever next picks that originator is asked about it.
-- **Where do originators come from?** A clerk adds them from the menu. They can't be removed, since
-  that would forget which numbers they have used.
-- **Do clerks on several machines share one data folder?** We take it that they don't. On NFS or
-  SMB, the lock on an originator's folder may only keep out sessions on the same machine, so two
-  machines could issue the same numbers. If that's needed, it takes a lock file, tried on the share.
-- **Do clerks have separate accounts?** We take it that they share one, or all name one folder with
-  `--data` that all of them can write to. The default folder belongs to the account, so two clerks
-  who each added the same originator would get the same numbers. Requiring `--data` would end that.
+None.
 
 ## Rules that must always hold
 1. No trace number is issued twice for the same originator and settlement day, across wraps and
@@ -35,6 +20,15 @@
 9. Data that an earlier version saved still opens, and a reserved batch keeps its numbers.
 
 ## Other rules
+- The sequence runs from 0000001 to 9999999, so an originator has 9,999,999 numbers a day. Its one
+  counter carries on across days.
+- The settlement day is the local date at the moment when the batch is reserved, unless `--day` names
+  another. Weekends and holidays aren't treated specially.
+- An unanswered batch stays reserved, and whoever next picks that originator is asked about it.
+- Originators are added from the menu, which never removes one. Removing an originator's whole folder
+  starts it afresh.
+- Clerks who serve one originator use one data folder, on one machine. `--data` is optional.
+- An older copy of a file, or an edit that leaves it valid, is believed. There's no checksum.
 - Abandoning a batch leaves the counter where it was, so the next batch starts with the same number.
 - An originator has at most one reserved batch. It keeps the settlement day that it was reserved for.
 - One session works on an originator at a time, from picking it until it's back at the menu. Another

@@ -18,6 +18,12 @@ None.
 7. Losing an originator's file, while its folder remains, never restarts its numbers.
 8. An add that's cut short leaves a whole originator or none, so it can be repeated.
 9. Data that an earlier version saved still opens, and a reserved batch keeps its numbers.
+10. Every number that's used for a day is reported as sent for that day exactly once, and no other is.
+11. Each recorded batch is kept for good. Its numbers are exactly those that the clerk was shown,
+    whatever happens later, even a kill or a power cut. An abandoned batch leaves nothing.
+12. Finding and listing change nothing that's saved, and never take an originator whose file is
+    missing or unreadable as empty.
+13. No two sent batches of one originator and settlement day share a reference.
 
 ## Other rules
 - The sequence runs from 0000001 to 9999999, so an originator has 9,999,999 numbers a day. Its one
@@ -40,13 +46,27 @@ None.
   blank or have control characters.
 - A batch size is typed as plain digits. A bad answer to any question is asked for again, and Enter
   alone neither records nor abandons a batch.
+- A size may be followed by the word `as`, in any case and with any spaces around it, and a reference,
+  which is the rest of the line. Like a name, that can't be blank or have control characters. If both
+  the size and the reference are bad, the hint is about the size.
+- A reference that a sent batch of that originator and day already has is refused, before the size is
+  compared with what's left. References only match exactly, so case and inner spaces count.
+- Kept batches are numbered from 1 for each originator and day, in the order recorded. Entries count
+  from 1 in the order issued, across a batch's runs. Both are printed with commas, as in "batch 1,002".
+- Numbers that were recorded before batches were kept count as sent, and belong to no batch.
+- `find` gives the latest day first, and `list` gives the originators in the menu's order. Each answer
+  reads the files afresh, even while another session is working on an originator.
+- A blank answer to `list` means the day that its question named, even if midnight has passed since.
+- At `find` and `list`, an answer that isn't UTF-8 gets that question's own hint.
+- With 50,000 batches kept for one originator, each answer, and each reserving or recording, takes
+  under a second.
 - `sent` and `abandon` count only as whole words, in either case, with any spaces around them. Any
   other answer about an earlier batch gets "Type sent or abandon." Neither word settles a batch that
   was just reserved.
 - Esc at the menu, Ctrl-C, Ctrl-D and the end of the input all end the session.
 - An originator whose file or folder can't be read is marked in the menu. Picking it ends the session
-  with the reason, and the others work as usual. A link that leads out of the data folder isn't
-  followed, so it counts as unreadable.
+  with the reason, and the others work as usual. `find` and `list` say that it can't be read, and go
+  on. A link that leads out of the data folder isn't followed, so it counts as unreadable.
 - Every folder in the data folder whose name is eight digits is an originator's. If it has no
   originator.json, it counts as unreadable, its prefix can't be added, and picking it says to put the
   file back. That goes for an empty folder too, such as one left by an earlier version's unfinished add.

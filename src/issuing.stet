@@ -5,11 +5,12 @@ import time { Date }
 import zone { Zone }
 import ./clerk { tell }
 import ./originator { Batch, Name, Originator, TooLarge }
-import ./pool { BatchSize, Run }
+import ./pool { Run }
+import ./request { Request }
 import ./store { InUse, Locked, Reservation, Store }
 import ./trace_number { Prefix }
+import ./wording { as_reference, numbers }
 
-const size_hint = "A batch size is a whole number from 1 to 9999999."
 const verdict_hint = "Type sent or abandon."
 
 // Where the settlement day comes from.
@@ -55,10 +56,10 @@ fn issue_batch(take locked: Locked, calendar: Calendar) {
 
   day = calendar.day()
   tell("{locked.originator.name} has {numbers(locked.originator.left_on(day))} left for {day}.")
-  size = clerk.ask_for("Batch size", size_hint, parse_size) else return
+  Request { size, reference } = ask_for_request() else return
 
   // The question may have been open since yesterday, so the day is read again.
-  batch = Batch { day: calendar.day(), size }
+  batch = Batch { day: calendar.day(), size, reference }
   reservation = locked.reserve(batch) catch TooLarge { left } {
     return tell(
       "Refused: that's more than the {numbers(left)} left for {batch.day}. None were issued."
@@ -68,7 +69,17 @@ fn issue_batch(take locked: Locked, calendar: Calendar) {
   settle(reservation, :just_reserved)
 }
 
-fn parse_size(typed: Str) -> BatchSize? { BatchSize.of(try typed.parse_digits(10)) }
+// Returns none if the clerk gives a blank answer.
+fn ask_for_request() -> Request? {
+  loop {
+    typed = clerk.ask("Batch size, like 250 or 250 as payroll.ach (blank to go back):")
+    if typed.is_empty() { return none }
+    return request.parse(typed) catch mistake {
+      tell(mistake.hint)
+      continue
+    }
+  }
+}
 
 // Shows a batch's numbers, and records or releases it as the clerk says.
 fn settle(take reservation: Reservation, origin: Origin) {
@@ -135,7 +146,8 @@ fn show(originator: Originator, origin: Origin) {
 }
 
 fn heading(name: Name, batch: Batch, origin: Origin) -> Text {
-  "{origin.label} {numbers(batch.size)} for {name}, settling on {batch.day}:"
+  "{origin.label} {numbers(batch.size)} for {name}, settling on {batch.day}"
+    + "{as_reference(batch.reference)}:"
 }
 
 spec fn listing(prefix: Prefix, runs: [Run]) -> [u8] {
@@ -160,5 +172,3 @@ fn run_text(prefix: Prefix, part: Run) -> Text {
   first = trace_number.format(prefix, part.first)
   if part.size() == 1 { first } else { "{first} to {trace_number.format(prefix, part.last)}" }
 }
-
-fn numbers(count: Int) -> Text { count.with_noun("number", "numbers") }

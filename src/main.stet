@@ -9,15 +9,17 @@ import zone
 import ./clerk
 import ./issuing { Calendar, StillReserved }
 import ./originator { Originator }
+import ./request
 import ./session
 import ./store { Changed, Damaged, Locked, Missing, Reservation, Store }
 import ./trace_number
 
-// A batch belongs to the originator that was picked, and has the size that was typed.
+// A batch belongs to the originator that was picked, and has the size and the reference that were
+// typed.
 claim before Locked.reserve(locked, _) { session.is_picked(locked.originator.prefix) }
 
 claim before Locked.reserve(_, batch) {
-  last clerk.ask returned typed and typed.parse_digits(10) == batch.size
+  last clerk.ask returned typed and request.asks_for(typed, batch.size, batch.reference)
 }
 
 // Only the picked originator's numbers are shown, and only once their reservation has been saved.

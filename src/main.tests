@@ -140,7 +140,7 @@ test "a batch is shown and recorded, and the next session carries on from it" wi
     expected = """
       Your choice:
       Acme has 9,999,999 numbers left for 2027-01-07.
-      Batch size (blank to go back):
+      Batch size, like 250 or 250 as payroll.ach (blank to go back):
       Reserved 3 numbers for Acme, settling on 2027-01-07:
         123456780000001 to 123456780000003
       Record this batch as sent? (n abandons it) [y/n]
@@ -192,6 +192,26 @@ test "a size that isn't a count is asked for again" with scenarios {
   with_acme(() => {
     output = run_session("12345678\n0\n-1\n1.5\nten\n99999999999999999999\n\n").stdout
     expect output.count("A batch size is a whole number") == 5 and runs_in(output).is_empty()
+  })
+}
+
+test "a bad size or reference gets its own hint, and the question again" with scenarios {
+  with_acme(() => {
+    typed = "12345678\n250 payroll.ach\n1 000\n0 as x\n250 as\n2  AS  same as before\n"
+    question = "Batch size, like 250 or 250 as payroll.ach (blank to go back):\n"
+    expected = "{question}A batch size is a whole number from 1 to 9999999.\n".repeat(3)
+      + "{question}A reference can't be blank or have control characters.\n"
+      + "{question}Reserved 2 numbers for Acme, settling on 2027-01-07, as same as before:\n"
+    expect run_session(typed).stdout.contains(expected)
+  })
+}
+
+test "a reference is saved with its reservation" with scenarios {
+  reference = each("late run.ach", `"A\B" {C}`, "Ærø 銀行 🏦", "null")
+  with_acme(() => {
+    expect run_session("12345678\n5 as {reference} \n").exit_code == 1
+    expected = "Still reserved: 5 numbers for Acme, settling on 2027-01-07, as {reference}:\n"
+    expect run_session("12345678\n", day: 8).stdout.contains(expected)
   })
 }
 

@@ -10,8 +10,11 @@ pub fn is_name(text: Str) -> Bool {
   not text.is_blank() and not text.chars.any(char => char.is_unsafe_to_print())
 }
 
+// What the clerk calls a batch, such as the name of its file.
+pub type Reference = Text where is_name(it), "must be printable text that isn't blank"
+
 // A batch that has been reserved, and not yet recorded or released.
-pub data Batch { day: Date, size: BatchSize }
+pub data Batch { day: Date, size: BatchSize, reference: Reference? = none }
 
 pub data TooLarge { left: Int }
 

@@ -1,0 +1,45 @@
+// What a clerk types to ask for a batch: a size, like 250, or a size and a reference, like 250 as
+// payroll.ach.
+import unicode
+import ./originator { Reference }
+import ./pool { BatchSize }
+
+pub data Request { size: BatchSize, reference: Reference? }
+
+pub table Mistake | hint: Str {
+  bad_size        | "A batch size is a whole number from 1 to 9999999."
+  bad_reference   | "A reference can't be blank or have control characters."
+}
+
+// The size is the first word, and a reference is all that follows the word "as".
+pub spec fn asks_for(typed: Str, size: Int, reference: Reference?) -> Bool {
+  (digits, rest) = cut_word(typed)
+  digits.parse_digits(10) == size
+    and if reference is some(text) {
+      cut_word(rest).0.lower_ascii() == "as" and cut_word(rest).1 == text
+    } else {
+      rest.is_empty()
+    }
+}
+
+// Takes an answer with no spaces around it.
+pub fn parse(typed: Str) -> Request {
+  claim if succeeds { asks_for(typed, result.size, result.reference) }
+
+  (digits, rest) = cut_word(typed)
+  size = parse_size(digits) else fail Mistake.bad_size
+  if rest.is_empty() { return Request { size, reference: none } }
+
+  (word, label) = cut_word(rest)
+  if word.lower_ascii() != "as" { fail Mistake.bad_size }
+  reference = Reference.of(label) else fail Mistake.bad_reference
+  Request { size, reference }
+}
+
+fn parse_size(digits: Str) -> BatchSize? { BatchSize.of(try digits.parse_digits(10)) }
+
+// Returns the first word, and the rest without the spaces around it.
+fn cut_word(text: Str) -> (Str, Str) {
+  (word, rest) = unicode.split_prefix_where(text, char => not char.is_space())
+  (word, unicode.trim(rest))
+}

@@ -1,0 +1,19 @@
+test "a size may come alone" {
+  expect parse(each("250", "0250")) == Request { size: 250, reference: none }
+}
+
+test "a reference is the rest of the line after the word as" {
+  start = each("2 as ", "2  AS  ", "2\tAs\t", "2\u{a0}aS\u{3000}")
+  label = each("payroll.ach", "same as  before", "as", "7", "Ærø 銀行")
+  expect parse("{start}{label}") == Request { size: 2, reference: Reference.of(label) }
+}
+
+test "a reference can't be blank, or act on the terminal" {
+  typed = each("250 as", "250 AS \u{200b}", "250 as a\tb", "250 as \u{1b}[2J", "250 as x\u{7f}")
+  expect parse(typed) fails Mistake.bad_reference
+}
+
+test "any other mistake is about the size" {
+  typed = each("250 x", "1 000", "0 as x", "0 as", "as x", "250as x", "250 asx", "+1 as x", "1,000")
+  expect parse(typed) fails Mistake.bad_size
+}

@@ -45,7 +45,7 @@ spec fn was_typed(word: Str) -> Bool {
   last clerk.ask returned typed and typed.lower_ascii() == word
 }
 
-// No save forgets a number that was used in the file that it replaces.
+// No save forgets a used number or a kept batch that was in the file that it replaces.
 claim before Locked.save(saved) {
   last Store.load(_, _) returned loaded and saved.originator.remembers(loaded.originator)
 }

@@ -1,6 +1,7 @@
-// An originator's counter, what it has used on each settlement day, and its reserved batch.
+// An originator's counter, what it has sent on each settlement day, and its reserved batch.
 import json { Json }
 import time { Date }
+import ./history { SentBatch }
 import ./pool { BatchSize, Pool, Run, Sequence, is_in_turn, last_sequence, steps, times_in, total }
 import ./trace_number { Prefix }
 
@@ -25,7 +26,8 @@ pub type Originator {
   pub readonly name: Name,
   pub readonly counter: Sequence,
   pub readonly reserved: Batch?,
-  unused: Map<Date, Pool>,  // A day is only here once it has a recorded batch.
+  unused: Map<Date, Pool>,                   // A day is only here once it has a recorded batch.
+  kept: Map<Date, List<SentBatch>> = Map(),  // Earlier versions used numbers, and kept no batches.
 }
   claim if @reserved is some(batch) { batch.size <= left_in(@unused, batch.day) }
 
@@ -41,10 +43,11 @@ pub spec fn Originator.has_used(self, day: Date, number: Int) -> Bool {
   @unused.get(day) is some(pool) and times_in(pool.runs, number) == 0
 }
 
-// A number that has been used on a day never becomes available on that day again.
+// A number that has been used on a day never becomes available on that day again, and a kept batch
+// never changes or loses its place.
 pub spec fn Originator.remembers(self, earlier: Originator) -> Bool {
   @prefix == earlier.prefix and every day: Date {
-    every number: Sequence {
+    earlier.batches_on(day).is_prefix_of(@batches_on(day)) and every number: Sequence {
       if earlier.has_used(day, number) { @has_used(day, number) }
     }
   }
@@ -53,7 +56,10 @@ pub spec fn Originator.remembers(self, earlier: Originator) -> Bool {
 pub fn Originator.new(prefix: Prefix, name: Name) -> Originator {
   claim result.prefix == prefix and result.name == name
   claim result.counter == 1 and result.reserved is none
-  claim every day: Date { result.left_on(day) == 9_999_999 }
+  claim every day: Date {
+    result.left_on(day) == 9_999_999 and result.batches_on(day).is_empty()
+  }
+
   claim every day: Date {
     every number: Sequence { not result.has_used(day, number) }
   }
@@ -69,6 +75,10 @@ pub fn Originator.left_on(self, day: Date) -> Int {
 }
 
 fn Originator.pool_on(self, day: Date) -> Pool { @unused.get(day) else Pool.full() }
+
+pub fn Originator.batches_on(self, day: Date) -> [SentBatch] {
+  if @kept.get(day) is some(batches) { batches } else { [] }
+}
 
 // The batch is reserved, and everything else is as it was.
 pub spec fn Originator.is_reservation_of(self, earlier: Originator, batch: Batch) -> Bool {
@@ -115,7 +125,7 @@ pub fn Originator.reserved_runs(self) -> List<Run> {
 }
 
 // All of the batch's numbers are now used on its day, and no other number is, on any day. The
-// counter is one step past the last of them.
+// counter is one step past the last of them, and the batch is kept as that day's latest.
 pub spec fn Originator.is_recording_of(self, earlier: Originator) -> Bool {
   opaque
 
@@ -125,6 +135,15 @@ pub spec fn Originator.is_recording_of(self, earlier: Originator) -> Bool {
     and earlier.reserved is some(batch)
     and earlier.reserved_runs().last() is some(final)
     and steps(final.last, @counter) == 1
+    and (every day: Date {
+      @batches_on(day)
+        == earlier.batches_on(day)
+          + if day == batch.day {
+            [SentBatch { runs: earlier.reserved_runs(), reference: batch.reference }]
+          } else {
+            []
+          }
+    })
     and (every day: Date {
       left_in(earlier.unused, day) - left_in(@unused, day)
         == if day == batch.day { batch.size } else { 0 }
@@ -149,6 +168,7 @@ pub fn Originator.record(edit self) {
 
   @counter = if end == last_sequence { 1 } else { end + 1 }
   @unused[batch.day] = pool
+  @kept.get_or_insert(batch.day, []).push(SentBatch { runs, reference: batch.reference })
   @reserved = none
 }
 

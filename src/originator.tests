@@ -2,10 +2,15 @@ fn january(day: Int) -> Date { Date.of(2027, 1, day) else panic("that's a date")
 
 fn acme() -> Originator { Originator.new("12345678", "Acme") }
 
-fn Originator.send(edit self, day: Int, size: BatchSize) -> List<(Int, Int)> {
+fn Originator.send(
+  edit self,
+  day: Int,
+  size: BatchSize,
+  reference: Reference? = none,
+) -> List<(Int, Int)> {
   require @reserved is none and 1 <= day <= 31
 
-  @reserve(Batch { day: january(day), size })
+  @reserve(Batch { day: january(day), size, reference })
   runs = @reserved_runs()
   @record()
   runs.map(run => (Int(run.first), Int(run.last)))
@@ -47,6 +52,22 @@ test "a batch that doesn't fit is refused, and one that just fits isn't" {
   expect sender.send(7, each(10, Int.max_value())) fails TooLarge { left: 9 }
   expect sender.send(7, 9) == [(9_999_991, 9_999_999)]
   expect sender.send(7, 1) fails TooLarge { left: 0 }
+}
+
+test "each recorded batch is kept under its own day, and an abandoned one isn't" {
+  var sender = acme()
+  _ = sender.send(7, 10, "payroll.ach")
+  _ = sender.send(8, 9_999_987)
+  sender.reserve(Batch { day: january(7), size: 7, reference: "lost.ach" })
+  sender.release()
+  _ = sender.send(7, 5)
+
+  wrapped = [Run { first: 9_999_998, last: 9_999_999 }, Run { first: 11, last: 13 }]
+  expect sender.batches_on(january(7)) == [
+    SentBatch { runs: [Run { first: 1, last: 10 }], reference: "payroll.ach" },
+    SentBatch { runs: wrapped },
+  ]
+  expect sender.batches_on(january(8)).size == 1 and sender.batches_on(january(9)).is_empty()
 }
 
 test "a name can't be blank, or act on the terminal" {

@@ -4,12 +4,12 @@ import screen_io { Interrupted }
 import time { Date }
 import zone { Zone }
 import ./clerk { tell }
-import ./originator { Batch, Name, Originator, TooLarge }
+import ./originator { AlreadySent, Batch, Name, Originator, TooLarge }
 import ./pool { Run }
 import ./request { Request }
 import ./store { InUse, Locked, Reservation, Store }
 import ./trace_number { Prefix }
-import ./wording { as_reference, numbers }
+import ./wording { as_reference, numbers, ordinal }
 
 const verdict_hint = "Type sent or abandon."
 
@@ -49,9 +49,12 @@ fn issue_batch(take locked: Locked, calendar: Calendar) {
   proved require locked.originator.reserved is none
   claim before Locked.reserve(_, batch) { last Calendar.day(calendar) returned batch.day }
 
-  // A size that was typed ends in a settled batch, unless it's too large or something fails.
+  // A size that was typed ends in a settled batch, unless it's refused or something fails.
   claim if succeeds {
-    (last clerk.ask returned "") or Locked.reserve failed TooLarge or settle returned _
+    (last clerk.ask returned "")
+      or Locked.reserve failed TooLarge
+      or Locked.reserve failed AlreadySent
+      or settle returned _
   }
 
   day = calendar.day()
@@ -60,10 +63,14 @@ fn issue_batch(take locked: Locked, calendar: Calendar) {
 
   // The question may have been open since yesterday, so the day is read again.
   batch = Batch { day: calendar.day(), size, reference }
-  reservation = locked.reserve(batch) catch TooLarge { left } {
-    return tell(
-      "Refused: that's more than the {numbers(left)} left for {batch.day}. None were issued."
-    )
+  reservation = locked.reserve(batch) catch e {
+    reason = match e {
+      AlreadySent(sent) => "{sent.reference} is already batch {ordinal(sent.index)} of {batch.day}"
+      TooLarge { left } => "that's more than the {numbers(left)} left for {batch.day}"
+      else => fail e
+    }
+
+    return tell("Refused: {reason}. None were issued.")
   }
 
   settle(reservation, :just_reserved)

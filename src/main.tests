@@ -215,6 +215,37 @@ test "a reference is saved with its reservation" with scenarios {
   })
 }
 
+test "a reference that was sent that day is refused, and no other is" with scenarios {
+  with_acme(() => {
+    _ = run_session("12345678\n250 as payroll.ach\ny\n")
+    before = read_file(acme_file)
+    output = run_session("12345678\n3 as payroll.ach\n12345678\n9999999 as payroll.ach\n").stdout
+    refusal = "Refused: payroll.ach is already batch 1 of 2027-01-07. None were issued.\n"
+    expect output.count("\n{refusal}Originator:") == 2
+    expect runs_in(output).is_empty() and read_file(acme_file) == before
+
+    for reply in ["n", "y"] {
+      shown = runs_in(run_session("12345678\n3 as Payroll.ach\n{reply}\n").stdout)
+      expect shown == ["123456780000251 to 123456780000253"]
+    }
+
+    next_day = runs_in(run_session("12345678\n3 as payroll.ach\n", day: 8).stdout)
+    expect next_day == ["123456780000254 to 123456780000256"]
+  })
+}
+
+test "whatever fails while clerks work at once, a reference is only sent once" with scenarios {
+  input = "12345678\n2 as payroll.ach\ny\n"
+  with_acme(() => {
+    var outputs = simulate(() => tasks.map_index(2, _ => run_session(input).stdout))
+    _ = record_reserved()
+    power_loss()
+    outputs.push(run_session(input).stdout)
+    expect outputs.count(output => output.contains("Recorded")) <= 1
+    expect send(1) == ["123456780000003"]
+  })
+}
+
 test "a batch with no answer stays reserved for its own day" (is_sent: Bool) with scenarios {
   with_acme(() => {
     left = run_session("12345678\n3\n")

@@ -19,6 +19,9 @@ pub data Batch { day: Date, size: BatchSize, reference: Reference? = none }
 
 pub data TooLarge { left: Int }
 
+// The day's batch at this index already has the reference.
+pub data AlreadySent { reference: Reference, index: Size }
+
 // Reserving a batch doesn't move the counter or change a pool. Only recording it does, so its
 // numbers can always be worked out again, and releasing it has nothing to undo.
 pub type Originator {
@@ -80,6 +83,12 @@ pub fn Originator.batches_on(self, day: Date) -> [SentBatch] {
   if @kept.get(day) is some(batches) { batches } else { [] }
 }
 
+// Whether a sent batch of the same day has this one's reference.
+pub spec fn Originator.has_sent(self, batch: Batch) -> Bool {
+  batch.reference is not none
+    and @batches_on(batch.day).any(sent => sent.reference == batch.reference)
+}
+
 // The batch is reserved, and everything else is as it was.
 pub spec fn Originator.is_reservation_of(self, earlier: Originator, batch: Batch) -> Bool {
   earlier.reserved is none
@@ -89,9 +98,15 @@ pub spec fn Originator.is_reservation_of(self, earlier: Originator, batch: Batch
 
 pub fn Originator.reserve(edit self, batch: Batch) {
   proved require @reserved is none
-  claim fails == (batch.size > (old self).left_on(batch.day))
+  claim (fails AlreadySent) == (old self).has_sent(batch)
+  claim fails == ((old self).has_sent(batch) or batch.size > (old self).left_on(batch.day))
   claim if fails { identical(self, old self) }
   claim if succeeds { @is_reservation_of(old self, batch) }
+
+  if batch.reference is some(reference)
+      and history.find_reference(@batches_on(batch.day), reference) is some(index) {
+    fail AlreadySent { reference, index }
+  }
 
   left = @left_on(batch.day)
   if batch.size > left { fail TooLarge { left } }

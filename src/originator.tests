@@ -70,6 +70,17 @@ test "each recorded batch is kept under its own day, and an abandoned one isn't"
   expect sender.batches_on(january(8)).size == 1 and sender.batches_on(january(9)).is_empty()
 }
 
+test "a reference is refused on the day that it was sent, whatever the size" {
+  var sender = acme()
+  for reference in [none, none, some(Reference("a.ach"))] { _ = sender.send(7, 1, reference) }
+  expect sender.send(7, each(1, 9_999_999), "a.ach") fails AlreadySent {
+    reference: "a.ach",
+    index: 2,
+  }
+
+  expect sender.send(8, 1, "a.ach") == [(4, 4)]
+}
+
 test "a name can't be blank, or act on the terminal" {
   expect is_name("Café Müller & Co")
   expect not is_name(each("", "  ", "a\nb", "\u{1b}[2J"))

@@ -4,7 +4,7 @@
 import file_changes { Snapshot }
 import io
 import json
-import ./originator { Batch, Name, Originator, TooLarge }
+import ./originator { AlreadySent, Batch, Name, Originator, TooLarge }
 import ./trace_number { Prefix }
 
 const file_name = "originator.json"
@@ -248,7 +248,9 @@ pub fn Locked.reserve(take self, batch: Batch) -> Reservation {
   }
 
   claim if succeeds { is_saved(result.locked) }
-  claim if batch.size > (old @originator).left_on(batch.day) {
+  claim if (old @originator).has_sent(batch) {
+    fails AlreadySent and Locked.save never called
+  } else if batch.size > (old @originator).left_on(batch.day) {
     fails TooLarge and Locked.save never called
   } else {
     succeeds or Locked.save failed _

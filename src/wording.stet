@@ -3,6 +3,9 @@ import ./originator { Reference }
 
 pub fn numbers(count: Int) -> Text { count.with_noun("number", "numbers") }
 
+// Batches and their entries are counted from 1.
+pub fn ordinal(index: Int) -> Text { (index + 1).with_commas() }
+
 // What follows a batch's description, which is nothing if it has no reference.
 pub fn as_reference(reference: Reference?) -> Text {
   if reference is some(text) { ", as {text}" } else { "" }

@@ -1,9 +1,43 @@
 // The batches that an originator has recorded for one settlement day, in the order recorded.
 import ./originator { Reference }
-import ./pool { Run }
+import ./pool { Run, Sequence, times_in }
 
 // The runs are those that the clerk was shown, in the same order.
 pub data SentBatch { runs: List<Run>, reference: Reference? = none } where not runs.is_empty()
+
+// How many times these batches hold the number.
+pub spec fn times_kept(batches: [SentBatch], number: Int) -> Int {
+  batches.sum(sent => times_in(sent.runs, number))
+}
+
+// No number is in two of a day's batches, or in one and also unused.
+pub spec fn shares_no_number(batches: [SentBatch], unused: [Run]) -> Bool {
+  every number: Sequence { times_kept(batches, number) + times_in(unused, number) <= 1 }
+}
+
+pub spec fn shares_no_reference(batches: [SentBatch]) -> Bool {
+  every later in 0..batches.size {
+    every earlier in 0..later {
+      batches[later].reference is none or batches[later].reference != batches[earlier].reference
+    }
+  }
+}
+
+pub fn has_overlap(batches: [SentBatch], unused: [Run]) -> Bool {
+  claim result == not shares_no_number(batches, unused)
+
+  var runs = copy unused
+  for sent in batches { runs.extend(sent.runs) }
+  runs.sort_by_int(run => run.first)
+  any i in 1..runs.size { runs[i - 1].last >= runs[i].first }
+}
+
+pub fn has_repeated_reference(batches: [SentBatch]) -> Bool {
+  claim result == not shares_no_reference(batches)
+
+  references = batches.filter_map(sent => sent.reference)
+  Set.of(references).size < references.size
+}
 
 // Returns the index of the batch that has this reference.
 pub fn find_reference(batches: [SentBatch], reference: Reference) -> Size? {

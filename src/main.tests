@@ -584,6 +584,35 @@ test "a damaged file issues nothing, and is left as it is" with scenarios {
   })
 }
 
+const kept_state = `{"prefix":"12345678","name":"Acme","counter":9,`
+  + `"reserved":{"day":"2027-01-07","size":1,"reference":"c.ach"},`
+  + `"unused":{"2027-01-07":{"runs":[{"first":9,"last":9999999}]}},`
+  + `"kept":{"2027-01-07":[{"runs":[{"first":3,"last":5}],"reference":"a.ach"},`
+  + `{"runs":[{"first":6,"last":8}],"reference":"b.ach"}]}}`
+
+test "a file whose kept batches contradict it is damaged" with scenarios {
+  (good, bad) = each(
+    (`"last":5`, `"last":6`),
+    (`"last":8`, `"last":9`),
+    (`"last":5}`, `"last":5},{"first":4,"last":4}`),
+    (`{"first":3,"last":5}`, ""),
+    (`"kept":{"2027-01-07"`, `"kept":{"2027-01-08"`),
+    ("b.ach", "a.ach"),
+    ("c.ach", "a.ach"),
+    ("a.ach", " "),
+  )
+  with_acme(() => {
+    write_file(acme_file, kept_state)
+    expect record_reserved() == ["123456780000009"]
+
+    damaged = kept_state.replace(good, bad)
+    write_file(acme_file, damaged)
+    result = run_session("12345678\nsent\n")
+    expect result.exit_code == 1 and result.stderr.contains("originator.json is damaged")
+    expect runs_in(result.stdout).is_empty() and read_file(acme_file) == damaged
+  })
+}
+
 const already_added = "Not added: there's already an originator with the prefix 12345678.\n"
 
 test "an originator whose file is gone issues nothing until it's put back" with scenarios {

@@ -1,7 +1,7 @@
 // An originator's counter, what it has sent on each settlement day, and its reserved batch.
 import json { Json }
 import time { Date }
-import ./history { SentBatch }
+import ./history { SentBatch, shares_no_number, shares_no_reference }
 import ./pool { BatchSize, Pool, Run, Sequence, is_in_turn, last_sequence, steps, times_in, total }
 import ./trace_number { Prefix }
 
@@ -36,6 +36,10 @@ pub type Originator {
 
   claim every method { @remembers(old self) }
 
+  claim every method {
+    if (old self).is_consistent() { @is_consistent() }
+  }
+
 pub Originator is Json { is_saved = true }
 
 spec fn left_in(unused: Map<Date, Pool>, day: Date) -> Int {
@@ -56,9 +60,39 @@ pub spec fn Originator.remembers(self, earlier: Originator) -> Bool {
   }
 }
 
+// Each kept number is used, and is in just one batch of its day. A reference is too, and won't be
+// repeated by recording the reserved batch. This isn't a claim on the type, since the JSON reader
+// would take too long to test it as it's written. Store.load asks `contradiction` instead.
+pub spec fn Originator.is_consistent(self) -> Bool {
+  (if @reserved is some(batch) { not @has_sent(batch) }) and every day: Date {
+    shares_no_number(@batches_on(day), @pool_on(day).runs) and shares_no_reference(@batches_on(day))
+  }
+}
+
+// Says what's wrong with the kept batches, if anything is.
+pub fn Originator.contradiction(self) -> Text? {
+  claim (result is none) == @is_consistent()
+
+  for day, batches in @kept {
+    if history.has_overlap(batches, @pool_on(day).runs) {
+      return "a batch of {day} has a number that's unused, or that's kept twice"
+    }
+
+    if history.has_repeated_reference(batches) { return "two batches of {day} share a reference" }
+  }
+
+  if @reserved is some(batch)
+      and batch.reference is some(reference)
+      and history.find_reference(@batches_on(batch.day), reference) is not none {
+    return "the reserved batch has a reference that's already been sent"
+  }
+
+  none
+}
+
 pub fn Originator.new(prefix: Prefix, name: Name) -> Originator {
   claim result.prefix == prefix and result.name == name
-  claim result.counter == 1 and result.reserved is none
+  claim result.counter == 1 and result.reserved is none and result.is_consistent()
   claim every day: Date {
     result.left_on(day) == 9_999_999 and result.batches_on(day).is_empty()
   }

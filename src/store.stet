@@ -122,7 +122,9 @@ pub data Loaded { originator: Originator, contents: List<u8> }
 
 pub fn Store.load(self, prefix: Prefix) -> Loaded {
   claim if succeeds {
-    result.originator.prefix == prefix and last io.read returned result.contents
+    result.originator.prefix == prefix
+      and result.originator.is_consistent()
+      and last io.read returned result.contents
   }
 
   claim before io.read(path, _) { path == @file_of(prefix) }
@@ -130,6 +132,7 @@ pub fn Store.load(self, prefix: Prefix) -> Loaded {
   // What was saved reads back the same, and is never taken for a damaged file.
   claim every saved: Originator {
     if saved.prefix == prefix
+        and saved.is_consistent()
         and (any io.read(_, _) returned contents { contents == encode(saved).bytes }) {
       succeeds and result.originator == saved
     }
@@ -148,6 +151,8 @@ pub fn Store.load(self, prefix: Prefix) -> Loaded {
     fail Damaged { file: file.display(), reason: "it belongs to originator {originator.prefix}" }
   }
 
+  if originator.contradiction() is some(reason) { fail Damaged { file: file.display(), reason } }
+
   Loaded { originator, contents }
 }
 
@@ -158,6 +163,7 @@ pub unique type Locked {
   seen: Snapshot,  // What this session last read from the file, or saved to it.
   lock: io.Lock,
 }
+  claim @originator.is_consistent()
 
 pub fn Store.lock(self, prefix: Prefix) -> Locked {
   // The file is only read once this session has its folder to itself.

@@ -8,7 +8,7 @@ import ./originator { AlreadySent, Batch, Name, Originator, TooLarge }
 import ./pool { Run }
 import ./request { Request }
 import ./store { InUse, Locked, Reservation, Store }
-import ./trace_number { Prefix }
+import ./trace_number { Prefix, run_text }
 import ./wording { as_reference, numbers, ordinal }
 
 const verdict_hint = "Type sent or abandon."
@@ -16,7 +16,7 @@ const verdict_hint = "Type sent or abandon."
 // Where the settlement day comes from.
 pub type Calendar = fixed(Date) | local(Zone)
 
-fn Calendar.day(self) -> Date {
+pub fn Calendar.day(self) -> Date {
   claim if self is :fixed(day) { result == day }
 
   match self {
@@ -165,17 +165,4 @@ fn show_runs(prefix: Prefix, runs: [Run]) {
   claim if succeeds { io.printed() == listing(prefix, runs) }
 
   for part in runs { tell("  {run_text(prefix, part)}") }
-}
-
-fn run_text(prefix: Prefix, part: Run) -> Text {
-  claim result.bytes[..15] == trace_number.format(prefix, part.first).bytes
-  claim result.bytes[result.size - 15..] == trace_number.format(prefix, part.last).bytes
-  claim if part.first == part.last {
-    result.size == 15
-  } else {
-    result.size == 34 and result.bytes[15..19] == " to ".bytes
-  }
-
-  first = trace_number.format(prefix, part.first)
-  if part.size() == 1 { first } else { "{first} to {trace_number.format(prefix, part.last)}" }
 }

@@ -8,6 +8,7 @@ import time { Date }
 import zone
 import ./clerk
 import ./issuing { Calendar, StillReserved }
+import ./listing
 import ./originator { Originator }
 import ./request
 import ./session
@@ -22,14 +23,14 @@ claim before Locked.reserve(_, batch) {
   last clerk.ask returned typed and request.asks_for(typed, batch.size, batch.reference)
 }
 
-// Only the picked originator's numbers are shown, and only once their reservation has been saved.
+// Only the picked originator's numbers are issued, and only once their reservation has been saved.
 claim before issuing.show(shown, _) { session.is_picked(shown.prefix) }
 
 claim before issuing.show(shown, _) {
   last Locked.save(saved) returned _ and identical(saved.originator, shown)
 }
 
-claim never uses trace_number.format except [issuing.show]
+claim never uses trace_number.format except [issuing.show, listing.describe]
 
 // Only a clerk's answer settles a batch. No error or interruption does. A yes or a no only counts
 // for a batch that was reserved since the originator was picked, and an earlier one takes a word.

@@ -46,6 +46,7 @@ test "an originator that's added is in the next session's menu" with scenarios {
       Originator:
         12345678  Acme
         add       Add an originator
+        list      List a day's batches
         quit      Close the program
       Your choice:
 
@@ -975,5 +976,131 @@ test "sessions agree with a plain list of used numbers" (visits: Visits) with sc
         latest[who] = batch[batch.size - 1]
       }
     }
+  })
+}
+
+// What `list` prints, from its heading up to the menu.
+fn listed(typed_day: Str = "", day: Int = 7) -> Text {
+  result = run_session("list\n{typed_day}\nquit\n", day)
+  expect result.exit_code == 0
+  between(result.stdout, "Settlement day (blank for 2027-01-{day.zero_pad(2)}):\n", "\nOriginator:")
+}
+
+fn between(output: Str, start: Str, end: Str) -> Text {
+  rest = output.cut_text(start).1 else panic("the question is asked")
+  (middle, some(_)) = rest.cut_text(end) else panic("the session goes on")
+  middle
+}
+
+fn send_for_acme_and_bolt() {
+  output = run_session("12345678\n250 as payroll.ach\ny\n12345678\n40\ny\n").stdout
+  expect output.contains(
+    "\nReserved 250 numbers for Acme, settling on 2027-01-07, as payroll.ach:\n"
+  )
+  expect output.contains("\nReserved 40 numbers for Acme, settling on 2027-01-07:\n")
+  _ = run_session("12345678\n7 as lost.ach\nn\n")
+  _ = run_session("add\n00000042\nBolt\n00000042\n1 as payroll.ach\ny\nadd\n87654321\nCole\n")
+}
+
+test "a day's list has each originator's recorded batches, in the menu's order" with scenarios {
+  expected = """
+    Batches settling on 2027-01-07:
+    00000042 Bolt: 1 number sent
+      Batch 1: 1 number, as payroll.ach
+        000000420000001
+    12345678 Acme: 290 numbers sent
+      Batch 1: 250 numbers, as payroll.ach
+        123456780000001 to 123456780000250
+      Batch 2: 40 numbers
+        123456780000251 to 123456780000290
+    """
+  with_acme(() => {
+    send_for_acme_and_bolt()
+    expect listed() == expected and listed(" 2027-01-07 ", day: 20) == expected
+  })
+}
+
+test "a bad day gets the hint and the question, and an empty day says None" with scenarios {
+  bad = each(concat(["2027-02-30"]), concat(["2027-2-1"]), concat(["today"]), concat([[0xff]]))
+  with_acme(() => {
+    send_for_acme_and_bolt()
+    result = run_command("--data data --day 2027-02-01", input: concat(["list\n", bad, "\n\n"]))
+    expected = """
+      Settlement day (blank for 2027-02-01):
+      A settlement day is a date like 2027-01-07.
+      Settlement day (blank for 2027-02-01):
+      Batches settling on 2027-02-01:
+      None.
+      Originator:
+      """
+    expect result.stdout.contains(expected)
+  })
+}
+
+test "a blank day is the one that the question named, even after midnight" with scenarios {
+  on_new_machine(() => {
+    session = start_command("TZ=UTC0 --data data")
+    today = time.date(Clock.now())
+    answer(session, "list\n", "(blank for {today}):")
+    move_clock(24h)
+    answer(session, "\n", "Batches settling on {today}:\nNone.\n")
+    tomorrow = today.plus_days(1) else panic("that's a date")
+    answer(session, "list\n", "(blank for {tomorrow}):")
+  })
+}
+
+const state_with_no_batches = `{"prefix":"12345678","name":"Acme","counter":251,`
+  + `"reserved":{"day":"2027-01-07","size":40},`
+  + `"unused":{"2027-01-07":{"runs":[{"first":251,"last":9999999}]}}}`
+
+test "numbers that an earlier version recorded are listed before the kept batches" with scenarios {
+  expected = """
+    Batches settling on 2027-01-07:
+    12345678 Acme: 290 numbers sent
+      Before batches were kept: 250 numbers
+      Batch 1: 40 numbers
+        123456780000251 to 123456780000290
+    """
+  on_new_machine(() => {
+    write_file(acme_file, state_with_no_batches)
+    expect listed()
+      == expected.replace("290 numbers", "250 numbers").replace("Batch 1", "Still reserved")
+    expect read_file(acme_file) == state_with_no_batches
+    _ = record_reserved()
+    expect listed() == expected
+  })
+}
+
+const acme_unreadable = "12345678: its file can't be read."
+
+fn lose_acme_after_sending() {
+  _ = run_session("12345678\n250\ny\nadd\n87654321\nBolt\n87654321\n2\ny\n")
+  io.rename(acme_path, "elsewhere.json")
+}
+
+test "an originator that can't be read is in every day's list" (is_damaged: Bool) with scenarios {
+  expected = """
+    Batches settling on 2027-01-07:
+    {acme_unreadable}
+    87654321 Bolt: 2 numbers sent
+      Batch 1: 2 numbers
+        876543210000001 to 876543210000002
+    """
+  with_acme(() => {
+    lose_acme_after_sending()
+    if is_damaged { write_file(acme_file, kept_state.replace("b.ach", "a.ach")) }
+    expect listed() == expected
+    expect listed("2027-01-08") == "Batches settling on 2027-01-08:\n{acme_unreadable}"
+  })
+}
+
+test "whatever fails, what a list has shown survives a power cut" with scenarios {
+  with_acme(() => {
+    output = simulate(() => run_session("12345678\n3 as a.ach\ny\n")).stdout
+    shown = listed()
+    expect runs_in(output).is_empty() or runs_in(shown) == runs_in(output)
+    expect not output.contains("Recorded") or shown.contains("Batch 1: 3 numbers, as a.ach")
+    power_loss()
+    expect listed() == shown
   })
 }

@@ -111,6 +111,8 @@ pub fn Originator.left_on(self, day: Date) -> Int {
   @pool_on(day).size()
 }
 
+pub fn Originator.sent_on(self, day: Date) -> Int { last_sequence - @left_on(day) }
+
 fn Originator.pool_on(self, day: Date) -> Pool { @unused.get(day) else Pool.full() }
 
 pub fn Originator.batches_on(self, day: Date) -> [SentBatch] {

@@ -22,6 +22,12 @@ pub spec fn times_in(runs: [Run], number: Int) -> Int {
 // How many numbers these runs hold.
 pub spec fn total(runs: [Run]) -> Int { runs.sum(run => run.last - run.first + 1) }
 
+pub fn size_of(runs: [Run]) -> Int {
+  claim result == total(runs)
+
+  runs.sum(run => run.size())
+}
+
 // How many steps a counter takes to reach the number, wrapping if it has to.
 pub spec fn steps(counter: Int, number: Int) -> Int {
   if number >= counter { number - counter } else { number - counter + last_sequence }
@@ -59,7 +65,7 @@ pub fn Pool.full() -> Pool {
 pub fn Pool.size(self) -> Int {
   claim result == total(@runs)
 
-  @runs.sum(run => run.size())
+  size_of(@runs)
 }
 
 // Removes and returns the first `size` numbers that a counter meets, starting at `counter` and

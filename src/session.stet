@@ -1,6 +1,7 @@
 // A clerk's session: the menu of originators, and adding one.
 import ./clerk { Choice, tell }
 import ./issuing { Calendar }
+import ./listing
 import ./originator { Name }
 import ./store { AlreadyAdded, Store }
 import ./trace_number { Prefix }
@@ -22,15 +23,19 @@ pub fn run(data: Store, calendar: Calendar) {
     prefixes = data.prefixes()
     var choices = originator_choices(data, prefixes)
     choices.push(Choice { key: "add", label: "Add an originator" })
+    choices.push(Choice { key: "list", label: "List a day's batches" })
     choices.push(Choice { key: "quit", label: "Close the program" })
 
     index = clerk.choose("Originator", choices)
     if index < prefixes.size {
       issuing.serve(data, prefixes[index], calendar)
-    } else if index == prefixes.size {
-      add_originator(data)
-    } else {
-      return
+      continue
+    }
+
+    match choices[index].key {
+      "add" => add_originator(data)
+      "list" => listing.run(data, calendar.day())
+      else => return
     }
   }
 }

@@ -156,6 +156,21 @@ pub fn Store.load(self, prefix: Prefix) -> Loaded {
   Loaded { originator, contents }
 }
 
+// Reads an originator for a clerk to look at, even while another session has it locked.
+pub fn Store.inspect(self, prefix: Prefix) -> Originator {
+  claim if succeeds {
+    last Store.load(_, read_prefix) returned loaded
+      and read_prefix == prefix
+      and identical(result, loaded.originator)
+  }
+
+  originator = @load(prefix).originator
+
+  // Whoever saved it may not have synced it yet, and a power cut mustn't undo what the clerk sees.
+  io.sync_parent(@file_of(prefix))
+  originator
+}
+
 // An originator that no other session can change while this value lasts.
 pub unique type Locked {
   pub readonly originator: Originator,

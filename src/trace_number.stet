@@ -1,5 +1,5 @@
 // A trace number is an originator's routing prefix followed by a sequence number.
-import ./pool { Sequence }
+import ./pool { Run, Sequence }
 
 pub type Prefix = Text where is_prefix(it), "must be eight digits"
 
@@ -13,6 +13,19 @@ pub fn format(prefix: Prefix, sequence: Sequence) -> Text {
   claim result.bytes[8..].parse_digits(10) == sequence
 
   "{prefix}{sequence.zero_pad(7)}"
+}
+
+pub fn run_text(prefix: Prefix, part: Run) -> Text {
+  claim result.bytes[..15] == format(prefix, part.first).bytes
+  claim result.bytes[result.size - 15..] == format(prefix, part.last).bytes
+  claim if part.first == part.last {
+    result.size == 15
+  } else {
+    result.size == 34 and result.bytes[15..19] == " to ".bytes
+  }
+
+  first = format(prefix, part.first)
+  if part.size() == 1 { first } else { "{first} to {format(prefix, part.last)}" }
 }
 
 test "the sequence number is padded to seven digits" {

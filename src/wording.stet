@@ -1,5 +1,6 @@
-// The phrases that batches are described in, wherever they're shown.
+// The phrases that more than one of the menu's choices print.
 import ./originator { Reference }
+import ./trace_number { Prefix }
 
 pub fn numbers(count: Int) -> Text { count.with_noun("number", "numbers") }
 
@@ -10,3 +11,5 @@ pub fn ordinal(index: Int) -> Text { (index + 1).with_commas() }
 pub fn as_reference(reference: Reference?) -> Text {
   if reference is some(text) { ", as {text}" } else { "" }
 }
+
+pub fn unreadable(prefix: Prefix) -> Text { "{prefix}: its file can't be read." }

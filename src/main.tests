@@ -46,6 +46,7 @@ test "an originator that's added is in the next session's menu" with scenarios {
       Originator:
         12345678  Acme
         add       Add an originator
+        find      Find a trace number
         list      List a day's batches
         quit      Close the program
       Your choice:
@@ -1102,5 +1103,128 @@ test "whatever fails, what a list has shown survives a power cut" with scenarios
     expect not output.contains("Recorded") or shown.contains("Batch 1: 3 numbers, as a.ach")
     power_loss()
     expect listed() == shown
+  })
+}
+
+const find_question = "Trace number (blank to go back):\n"
+
+// What `find` prints for each answer, in one session.
+fn found_for(typed: [Str], day: Int = 7) -> List<Text> {
+  result = run_session("find\n{typed.join("\n")}\n\nquit\n", day)
+  expect result.exit_code == 0
+  answers = between(result.stdout, find_question, "\n{find_question}Originator:")
+  answers.split_text("\n{find_question}").map(text => "{text}")
+}
+
+// The lines that `find` prints for one of Acme's numbers, after the first.
+fn days_of(number: Str) -> List<Text> {
+  lines = found_for([number]).join("\n").split_text("\n  ").map(line => "{line}")
+  expect lines[0] == "{number} belongs to Acme."
+  copy lines[1..]
+}
+
+test "find answers until a blank, whatever the session's day is" with scenarios {
+  cases = [
+    (
+      "123456780000250",
+      "123456780000250 belongs to Acme.\n  2027-01-07: entry 250 of 250 in batch 1, as payroll.ach",
+    ),
+    ("123456780000251", "123456780000251 belongs to Acme.\n  2027-01-07: entry 1 of 40 in batch 2"),
+    ("123456780000291", "123456780000291 belongs to Acme.\n  It isn't sent or reserved."),
+    ("123456780000000", "123456780000000 belongs to Acme.\n  It isn't sent or reserved."),
+    ("999999990000001", "No originator has the prefix 99999999."),
+    ("12345678", "A trace number is exactly fifteen digits."),
+    (" 876543210000001 ", "876543210000001 belongs to Cole.\n  It isn't sent or reserved."),
+  ]
+  with_acme(() => {
+    send_for_acme_and_bolt()
+    expect found_for(cases.map(case => case.0), day: 31) == cases.map(case => "{case.1}")
+
+    output = run_session(concat(["find\n", [0xff], "\n"])).stdout
+    expect output.ends_with("A trace number is exactly fifteen digits.\n{find_question}")
+  })
+}
+
+test "a number is found on each of its days, and entries count across a wrap" with scenarios {
+  expected = """
+    Batches settling on 2027-01-07:
+    12345678 Acme: 22 numbers sent
+      Batch 1: 10 numbers
+        123456780000001 to 123456780000010
+      Batch 2: 12 numbers, as wrap.ach
+        123456789999995 to 123456789999999
+        123456780000011 to 123456780000017
+    """
+  with_acme(() => {
+    _ = send(10)
+    _ = send(9_999_984, day: 8)
+    _ = run_session("12345678\n12 as wrap.ach\ny\n")
+    expect listed() == expected
+    expect days_of("123456780000012") == [
+      "2027-01-08: entry 2 of 9,999,984 in batch 1",
+      "2027-01-07: entry 7 of 12 in batch 2, as wrap.ach",
+    ]
+    expect days_of("123456780001012") == ["2027-01-08: entry 1,002 of 9,999,984 in batch 1"]
+  })
+}
+
+test "another session's open batch is found and listed as reserved" with scenarios {
+  expected = """
+    Batches settling on 2027-01-07:
+    12345678 Acme: 0 numbers sent
+      Still reserved: 5 numbers, as late run.ach
+        123456780000001 to 123456780000005
+    """
+  number = "123456780000003"
+  with_acme(() => {
+    first = start_command(arguments())
+    answer(first, "12345678\n5 as late run.ach\n", "[y/n]")
+    expect days_of(number) == ["2027-01-07: entry 3 of 5 in the reserved batch, as late run.ach"]
+    expect listed() == expected
+
+    // A clerk who stays at the question gets what's saved by then.
+    finder = start_command(arguments())
+    answer(finder, "find\n{number}\n", "in the reserved batch")
+    first.signal(:kill)
+    expect first.wait_for_exit(5s) is not none
+    heading = "Still reserved: 5 numbers for Acme, settling on 2027-01-07, as late run.ach:\n"
+    expect run_session("12345678\nsent\n", day: 8).stdout.contains(heading)
+    answer(finder, "{number}\n", "  2027-01-07: entry 3 of 5 in batch 1, as late run.ach\n")
+    expect listed(day: 8) == "Batches settling on 2027-01-08:\nNone."
+  })
+}
+
+test "an earlier version's numbers are found, and its file is left as it is" with scenarios {
+  on_new_machine(() => {
+    write_file(acme_file, state_with_no_batches)
+    expect days_of("123456780000100") == ["2027-01-07: sent before batches were kept"]
+    expect days_of("123456780000290") == ["2027-01-07: entry 40 of 40 in the reserved batch"]
+    expect days_of("123456780000000") == ["It isn't sent or reserved."]
+    expect read_file(acme_file) == state_with_no_batches
+  })
+}
+
+test "find says that an originator can't be read, and goes on" with scenarios {
+  with_acme(() => {
+    lose_acme_after_sending()
+    expect found_for(["123456780000001", "123456780000000", "876543210000002"]) == [
+      acme_unreadable,
+      acme_unreadable,
+      "876543210000002 belongs to Bolt.\n  2027-01-07: entry 2 of 2 in batch 1",
+    ]
+  })
+}
+
+test "on a terminal, a clerk gives a reference, finds a number and lists a day" with scenarios {
+  with_acme(() => {
+    session = start_on_terminal()
+    press(session, "\r3 as a.ach\r", "settling on 2027-01-07, as a.ach:")
+    press(session, "y\r", "Recorded 3 numbers")
+    press(session, "find\r", "Trace number (blank to go back):")
+    press(session, "123456780000002\r", "Acme.\n  2027-01-07: entry 2 of 3 in batch 1, as a.ach\n")
+    press(session, "\rlist\r", "Settlement day (blank for 2027-01-07):")
+    press(session, "\r", "sent\n  Batch 1: 3 numbers, as a.ach\n    123456780000001 to")
+    session.type_text("quit\r")
+    expect session.wait_for_exit(5s) == 0
   })
 }

@@ -113,6 +113,20 @@ pub fn Originator.left_on(self, day: Date) -> Int {
 
 pub fn Originator.sent_on(self, day: Date) -> Int { last_sequence - @left_on(day) }
 
+pub fn Originator.is_used(self, day: Date, number: Sequence) -> Bool {
+  claim result == @has_used(day, number)
+
+  @unused.get(day) is some(day_pool) and pool.index_in(day_pool.runs, number) is none
+}
+
+// The days that have numbers sent or reserved, latest first.
+pub fn Originator.days(self) -> List<Date> {
+  var days = @unused.keys()
+  if @reserved is some(batch) { days.push_unique(batch.day) }
+  days.sort_with((a, b) => a > b)
+  days
+}
+
 fn Originator.pool_on(self, day: Date) -> Pool { @unused.get(day) else Pool.full() }
 
 pub fn Originator.batches_on(self, day: Date) -> [SentBatch] {

@@ -28,6 +28,22 @@ pub fn size_of(runs: [Run]) -> Int {
   runs.sum(run => run.size())
 }
 
+// Returns how many of the runs' numbers come before this one, if they hold it.
+pub fn index_in(runs: [Run], number: Sequence) -> Int? {
+  claim (result is none) == (times_in(runs, number) == 0)
+  claim if result is some(index) { is_at(runs, index, number) }
+
+  at = try runs.find_where(run => run.first <= number <= run.last)
+  size_of(runs[..at]) + number - runs[at].first
+}
+
+// Whether the number is at this index, if the runs' numbers are written out in order.
+pub spec fn is_at(runs: [Run], index: Int, number: Int) -> Bool {
+  any at, run in runs {
+    run.first <= number <= run.last and index == total(runs[..at]) + number - run.first
+  }
+}
+
 // How many steps a counter takes to reach the number, wrapping if it has to.
 pub spec fn steps(counter: Int, number: Int) -> Int {
   if number >= counter { number - counter } else { number - counter + last_sequence }

@@ -1,5 +1,6 @@
 // A clerk's session: the menu of originators, and adding one.
 import ./clerk { Choice, tell }
+import ./finding
 import ./issuing { Calendar }
 import ./listing
 import ./originator { Name }
@@ -23,6 +24,7 @@ pub fn run(data: Store, calendar: Calendar) {
     prefixes = data.prefixes()
     var choices = originator_choices(data, prefixes)
     choices.push(Choice { key: "add", label: "Add an originator" })
+    choices.push(Choice { key: "find", label: "Find a trace number" })
     choices.push(Choice { key: "list", label: "List a day's batches" })
     choices.push(Choice { key: "quit", label: "Close the program" })
 
@@ -34,6 +36,7 @@ pub fn run(data: Store, calendar: Calendar) {
 
     match choices[index].key {
       "add" => add_originator(data)
+      "find" => finding.run(data)
       "list" => listing.run(data, calendar.day())
       else => return
     }

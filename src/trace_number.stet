@@ -15,6 +15,18 @@ pub fn format(prefix: Prefix, sequence: Sequence) -> Text {
   "{prefix}{sequence.zero_pad(7)}"
 }
 
+// Returns the prefix and the last seven digits. Those may be 0000000, which is never issued.
+pub fn parse(text: Str) -> (Prefix, Int)? {
+  claim if result is some((prefix, ending)) {
+    text.size == 15
+      and text.bytes[..8] == prefix.bytes
+      and text.bytes[8..].parse_digits(10) == ending
+  }
+
+  if text.size != 15 { return none }
+  (try Prefix.of(text.first_bytes(8)), try text.bytes[8..].parse_digits(10))
+}
+
 pub fn run_text(prefix: Prefix, part: Run) -> Text {
   claim result.bytes[..15] == format(prefix, part.first).bytes
   claim result.bytes[result.size - 15..] == format(prefix, part.last).bytes
@@ -36,4 +48,10 @@ test "the sequence number is padded to seven digits" {
 test "a prefix is exactly eight digits" {
   expect is_prefix("00000000")
   expect not is_prefix(each("", "1234567", "123456789", "1234567x", "+1234567", "١٢٣٤"))
+}
+
+test "a trace number is exactly fifteen digits" {
+  expect parse("011000010000012") == ("01100001", 12)
+  expect parse(each("12345678000001", "1234567800000001", "12345678+000001", "1234567é000001"))
+    is none
 }

@@ -1,0 +1,79 @@
+// What happens when a clerk picks `find`: each trace number is looked for on every settlement day.
+import io
+import time { Date }
+import ./clerk { tell }
+import ./originator { Originator, Reference }
+import ./pool { Run, Sequence }
+import ./store { Store }
+import ./trace_number
+import ./wording { as_reference, ordinal, unreadable }
+
+const number_hint = "A trace number is exactly fifteen digits."
+
+// A number's index among its batch's numbers, and that batch's size and reference.
+data Entry { index: Int, size: Int, reference: Reference? }
+
+// Where a number is on one day.
+type Place = reserved(Entry) | kept(batch_index: Size, Entry) | unkept
+
+pub fn run(data: Store) {
+  claim never uses files except [files.read, io.sync_parent]
+
+  loop {
+    typed = clerk.ask("Trace number (blank to go back):", not_text_hint: number_hint)
+    if typed.is_empty() { return }
+    tell(answer_for(data, typed))
+  }
+}
+
+fn answer_for(data: Store, typed: Str) -> Text {
+  // An originator that can't be read is never said to lack the number.
+  claim if succeeds {
+    every Store.inspect(_, prefix) failed _ { result == unreadable(prefix) }
+  }
+
+  (prefix, ending) = trace_number.parse(typed) else return number_hint
+  if not data.prefixes().has(prefix) { return "No originator has the prefix {prefix}." }
+  originator = data.inspect(prefix) catch _ { return unreadable(prefix) }
+  found = if Sequence.of(ending) is some(number) { places(originator, number) } else { [] }
+
+  var answer = "{typed} belongs to {originator.name}."
+  for (day, place) in found { answer += "\n  {day}: {place.describe()}" }
+  if found.is_empty() { answer += "\n  It isn't sent or reserved." }
+  answer
+}
+
+// The days on which the number is sent or reserved, latest first.
+fn places(originator: Originator, number: Sequence) -> List<(Date, Place)> {
+  originator.days().filter_map(day => (day, try place_on(originator, day, number)))
+}
+
+fn place_on(originator: Originator, day: Date, number: Sequence) -> Place? {
+  if originator.is_used(day, number) {
+    for index, batch in originator.batches_on(day) {
+      if entry_in(batch.runs, batch.reference, number) is some(entry) { return :kept(index, entry) }
+    }
+
+    return :unkept
+  }
+
+  batch = try originator.reserved
+  if batch.day != day { return none }
+  :reserved(try entry_in(originator.reserved_runs(), batch.reference, number))
+}
+
+fn entry_in(runs: [Run], reference: Reference?, number: Sequence) -> Entry? {
+  Entry { index: try pool.index_in(runs, number), size: pool.size_of(runs), reference }
+}
+
+fn Place.describe(self) -> Text {
+  match self {
+    :reserved(entry) => entry.describe("the reserved batch")
+    :kept(batch_index, entry) => entry.describe("batch {ordinal(batch_index)}")
+    :unkept => "sent before batches were kept"
+  }
+}
+
+fn Entry.describe(self, batch: Str) -> Text {
+  "entry {ordinal(@index)} of {@size.with_commas()} in {batch}{as_reference(@reference)}"
+}

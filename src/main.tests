@@ -1228,3 +1228,127 @@ test "on a terminal, a clerk gives a reference, finds a number and lists a day" 
     expect session.wait_for_exit(5s) == 0
   })
 }
+
+test "whatever fails, finding and listing change nothing that's saved" with scenarios {
+  on_new_machine(() => {
+    write_file(acme_file, state_with_no_batches)
+    _ = simulate(() => run_session("find\n123456780000290\n000000420000001\n\nlist\n\n"))
+    expect io.list_names("data") == ["12345678"] and io.list_names(acme_folder).size == 1
+    expect read_file(acme_file) == state_with_no_batches
+  })
+}
+
+test "a clerk who lists while another records sees a whole step, and holds nobody up"
+    with scenarios {
+  runs = "3 numbers\n    123456780000001 to 123456780000003"
+  stages = [
+    "None.",
+    "12345678 Acme: 0 numbers sent\n  Still reserved: {runs}",
+    "12345678 Acme: 3 numbers sent\n  Batch 1: {runs}",
+  ]
+  with_acme(() => {
+    outputs = simulate(only: [], () => {
+      tasks.map(["12345678\n3\ny\n", "list\n\n".repeat(3)], input => run_session(input).stdout)
+    })
+
+    expect outputs[0].contains("Recorded 3 numbers")
+    expect stages.sum(stage => outputs[1].count("2027-01-07:\n{stage}\nOriginator:")) == 3
+  })
+}
+
+type Label = payroll | vendors
+data Order { is_second_day: Bool, size: SmallSize, label: Label?, is_sent: Bool }
+type Orders = List<Order> where it.size <= 10
+
+// A batch as its clerk saw it.
+data Seen { day: Int, numbers: List<Int>, label: Label?, is_reserved: Bool }
+
+fn Seen.ending(self) -> Text {
+  if @label is some(label) { ", as {label.name}" } else { "" }
+}
+
+// The day's batches, each with the words that name it in a list and in an answer from `find`.
+fn named(seen: [Seen], day: Int) -> List<(Text, Text, Seen)> {
+  var batches = List<(Text, Text, Seen)>()
+  for at, batch in seen.filter(batch => batch.day == day) {
+    batches.push(
+      if batch.is_reserved {
+        ("Still reserved", "the reserved batch", batch)
+      } else {
+        ("Batch {at + 1}", "batch {at + 1}", batch)
+      }
+    )
+  }
+
+  batches
+}
+
+fn expect_list(seen: [Seen], day: Int) {
+  batches = seen.filter(batch => batch.day == day)
+  sent = 9_999_989 + batches.sum(batch => if batch.is_reserved { 0 } else { batch.numbers.size })
+  output = listed(day: day)
+  var expected: List<Text> = [
+    "Batches settling on 2027-01-0{day}:",
+    "12345678 Acme: {sent.with_commas()} numbers sent",
+    "  Before batches were kept: 9,999,989 numbers",
+  ]
+  for (name, _, batch) in named(seen, day) {
+    expected.push("  {name}: {batch.numbers.size.with_noun("number", "numbers")}{batch.ending()}")
+  }
+
+  expect output.lines().filter(line => not line.starts_with("    ")).join("\n")
+    == expected.join("\n")
+  expect numbers_in(output) == batches.flat_map(batch => copy batch.numbers)
+}
+
+fn expected_find(seen: [Seen], number: Int) -> Text {
+  var lines = List<Text>()
+  for day in [8, 7] {
+    if not leftovers.has(number) { lines.push("2027-01-0{day}: sent before batches were kept") }
+    for (_, name, batch) in named(seen, day) {
+      at = batch.numbers.find(number) else continue
+      lines.push("2027-01-0{day}: entry {at + 1} of {batch.numbers.size} in {name}{batch.ending()}")
+    }
+  }
+
+  if lines.is_empty() { lines.push("It isn't sent or reserved.") }
+  "12345678{number.zero_pad(7)} belongs to Acme.\n  {lines.join("\n  ")}"
+}
+
+test "find and list agree with what the clerks were shown" (orders: Orders, leaves_last: Bool)
+    with scenarios {
+  on_new_machine(() => {
+    write_file(acme_file, nearly_used_up("12345678"))
+    var seen = List<Seen>()
+    for at, order in orders {
+      day = if order.is_second_day { 8 } else { 7 }
+      is_reserved = leaves_last and at == orders.size - 1
+      typed = if order.label is some(label) {
+        "{order.size} as {label.name}"
+      } else {
+        "{order.size}"
+      }
+
+      reply = if is_reserved { "" } else if order.is_sent { "y\n" } else { "n\n" }
+      output = run_session("12345678\n{typed}\n{reply}", day).stdout
+
+      numbers = numbers_in(output)
+      earlier = seen.filter(batch => batch.day == day)
+      if order.label is some(label)
+          and earlier.find_where(batch => batch.label == label) is some(i) {
+        expect output.contains("Refused: {label.name} is already batch {i + 1} of 2027-01-0{day}.")
+        expect numbers.is_empty()
+      } else if order.size + earlier.sum(batch => batch.numbers.size) <= leftovers.size {
+        expect numbers.size == order.size
+        if order.is_sent or is_reserved {
+          seen.push(Seen { day, numbers, label: order.label, is_reserved })
+        }
+      }
+    }
+
+    for day in [7, 8] { expect_list(seen, day) }
+    wanted = leftovers + [5, 6, 8, 499, 502, 9_999_996]
+    typed_numbers = wanted.map(number => "12345678{number.zero_pad(7)}")
+    expect found_for(typed_numbers.map(text => text[..])) == wanted.map(n => expected_find(seen, n))
+  })
+}

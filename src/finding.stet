@@ -2,8 +2,9 @@
 import io
 import time { Date }
 import ./clerk { tell }
+import ./history { times_kept }
 import ./originator { Originator, Reference }
-import ./pool { Run, Sequence }
+import ./pool { Run, Sequence, is_at, times_in, total }
 import ./store { Store }
 import ./trace_number
 import ./wording { as_reference, ordinal, unreadable }
@@ -45,10 +46,47 @@ fn answer_for(data: Store, typed: Str) -> Text {
 
 // The days on which the number is sent or reserved, latest first.
 fn places(originator: Originator, number: Sequence) -> List<(Date, Place)> {
+  claim every i in 1..result.size { result[i - 1].0 > result[i].0 }
+  claim every (day, place) in result { is_place_of(place, originator, day, number) }
+  claim every day: Date {
+    if originator.has_used(day, number) or is_reserved(originator, day, number) {
+      any found in result { found.0 == day }
+    }
+  }
+
   originator.days().filter_map(day => (day, try place_on(originator, day, number)))
 }
 
+spec fn is_reserved(originator: Originator, day: Date, number: Int) -> Bool {
+  originator.reserved?.day == day and times_in(originator.reserved_runs(), number) > 0
+}
+
+// Only a used number is called sent, and only one that's in no kept batch is said to be older.
+spec fn is_place_of(place: Place, originator: Originator, day: Date, number: Int) -> Bool {
+  batches = originator.batches_on(day)
+  match place {
+    :reserved(entry) => not originator.has_used(day, number)
+      and originator.reserved is some(batch)
+      and batch.day == day
+      and entry.is_of(originator.reserved_runs(), batch.reference, number)
+    :kept(at, entry) => originator.has_used(day, number)
+      and at < batches.size
+      and entry.is_of(batches[at].runs, batches[at].reference, number)
+    :unkept => originator.has_used(day, number) and times_kept(batches, number) == 0
+  }
+}
+
+spec fn Entry.is_of(self, runs: [Run], reference: Reference?, number: Int) -> Bool {
+  is_at(runs, @index, number) and @size == total(runs) and @reference == reference
+}
+
 fn place_on(originator: Originator, day: Date, number: Sequence) -> Place? {
+  claim if result is some(place) {
+    is_place_of(place, originator, day, number)
+  } else {
+    not originator.has_used(day, number) and not is_reserved(originator, day, number)
+  }
+
   if originator.is_used(day, number) {
     for index, batch in originator.batches_on(day) {
       if entry_in(batch.runs, batch.reference, number) is some(entry) { return :kept(index, entry) }

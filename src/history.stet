@@ -27,9 +27,31 @@ pub fn has_overlap(batches: [SentBatch], unused: [Run]) -> Bool {
   claim result == not shares_no_number(batches, unused)
 
   var runs = copy unused
-  for sent in batches { runs.extend(sent.runs) }
+  for at, sent in batches {
+    invariant every number: Sequence {
+      times_in(runs, number) == times_kept(batches[..at], number) + times_in(unused, number)
+    }
+
+    runs.extend(sent.runs)
+  }
+
+  spec unsorted = runs
   runs.sort_by_int(run => run.first)
+  prove every number: Sequence { times_in(runs, number) == times_in(unsorted, number) }
+  proof neighbors_show_overlap(runs)
   any i in 1..runs.size { runs[i - 1].last >= runs[i].first }
+}
+
+// Once runs are sorted, a number is in two of them exactly when two neighbors overlap.
+proof fn neighbors_show_overlap(runs: [Run]) {
+  require every i in 1..runs.size { runs[i - 1].first <= runs[i].first }
+  claim if every i in 1..runs.size { runs[i - 1].last < runs[i].first } {
+    every number: Sequence { times_in(runs, number) <= 1 }
+  }
+
+  claim every i in 1..runs.size {
+    if runs[i - 1].last >= runs[i].first { times_in(runs, runs[i].first) >= 2 }
+  }
 }
 
 pub fn has_repeated_reference(batches: [SentBatch]) -> Bool {

@@ -59,6 +59,9 @@ fn describe(originator: Originator, day: Date) -> List<Text> {
 }
 
 fn batch_lines(label: Str, prefix: Prefix, runs: [Run], reference: Reference?) -> List<Text> {
+  claim result.size == runs.size + 1
+  claim every at, part in runs { result[at + 1] == "    {run_text(prefix, part)}" }
+
   var lines: List<Text> = ["  {label}: {numbers(pool.size_of(runs))}{as_reference(reference)}"]
   for part in runs { lines.push("    {run_text(prefix, part)}") }
   lines

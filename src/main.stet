@@ -51,9 +51,6 @@ claim before Locked.save(saved) {
   last Store.load(_, _) returned loaded and saved.originator.remembers(loaded.originator)
 }
 
-// No save keeps a number twice or an unused one, or gives two of a day's batches one reference.
-claim before Locked.save(saved) { saved.originator.is_consistent() }
-
 // The file that a save replaces is the one that the session last read or saved.
 claim before Locked.save(saved) { saved.expects_latest() }
 

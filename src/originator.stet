@@ -121,6 +121,14 @@ pub fn Originator.is_used(self, day: Date, number: Sequence) -> Bool {
 
 // The days that have numbers sent or reserved, latest first.
 pub fn Originator.days(self) -> List<Date> {
+  claim every later in 0..result.size {
+    every earlier in 0..later { result[earlier] > result[later] }
+  }
+
+  claim every day: Date {
+    result.has(day) == (@unused.has(day) or @reserved?.day == day)
+  }
+
   var days = @unused.keys()
   if @reserved is some(batch) { days.push_unique(batch.day) }
   days.sort_with((a, b) => a > b)

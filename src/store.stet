@@ -178,6 +178,7 @@ pub unique type Locked {
   seen: Snapshot,  // What this session last read from the file, or saved to it.
   lock: io.Lock,
 }
+  // So no save keeps a number twice or an unused one, or repeats a reference within a day.
   claim @originator.is_consistent()
 
 pub fn Store.lock(self, prefix: Prefix) -> Locked {

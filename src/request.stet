@@ -40,6 +40,11 @@ fn parse_size(digits: Str) -> BatchSize? { BatchSize.of(try digits.parse_digits(
 
 // Returns the first word, and the rest without the spaces around it.
 fn cut_word(text: Str) -> (Str, Str) {
+  claim text.starts_with(result.0) and result.1 == unicode.trim(text[result.0.size..])
+
+  // A word is never cut short, so 250 can't be read as 25.
+  claim text[result.0.size..].chars.first()?.is_space() != false
+
   (word, rest) = unicode.split_prefix_where(text, char => not char.is_space())
   (word, unicode.trim(rest))
 }

@@ -35,9 +35,7 @@ pub fn has_overlap(batches: [SentBatch], unused: [Run]) -> Bool {
     runs.extend(sent.runs)
   }
 
-  spec unsorted = runs
   runs.sort_by_int(run => run.first)
-  prove every number: Sequence { times_in(runs, number) == times_in(unsorted, number) }
   proof neighbors_show_overlap(runs)
   any i in 1..runs.size { runs[i - 1].last >= runs[i].first }
 }

@@ -12,18 +12,21 @@ Pick an originator from the menu, or add one, and type a batch size. The program
 numbers and shows them. Answer `y` once the file is sent, or `n` to abandon the batch.
 
     Acme Payroll has 9,999,999 numbers left for 2027-01-07.
-    Batch size (blank to go back): 250
-    Reserved 250 numbers for Acme Payroll, settling on 2027-01-07:
+    Batch size, like 250 or 250 as payroll.ach (blank to go back): 250 as payroll.ach
+    Reserved 250 numbers for Acme Payroll, settling on 2027-01-07, as payroll.ach:
       123456780000001 to 123456780000250
     Record this batch as sent? (n abandons it) [y/n] y
     Recorded 250 numbers as sent.
+
+The reference after `as` is optional. One that a sent batch of that originator and settlement day
+already has is refused, so that a file isn't numbered twice.
 
 A batch that wraps or skips used numbers is shown as several runs, one to a line. If the program
 stops before you answer, the batch stays reserved, and the next clerk to pick that originator is
 asked about it first, in other words:
 
     This batch was never recorded or abandoned. Find out whether its file was sent.
-    Still reserved: 250 numbers for Acme Payroll, settling on 2027-01-07:
+    Still reserved: 250 numbers for Acme Payroll, settling on 2027-01-07, as payroll.ach:
       123456780000001 to 123456780000250
     Type sent to record this batch, or abandon to release it: sent
     Recorded 250 numbers as sent.
@@ -45,6 +48,34 @@ earlier batch's, under "Still reserved".
 The exit code is 1 after an error or if the session ends with its batch unanswered, 2 for a bad
 option or setting, and otherwise 0, even if a batch was refused or an originator was in use.
 
+## Finding a payment, and listing a day
+
+Every recorded batch is kept. The menu's `find` says which batches a trace number is in, latest day
+first:
+
+    Trace number (blank to go back): 123456780000012
+    123456780000012 belongs to Acme.
+      2027-01-11: entry 2 of 5 in the reserved batch, as late.ach
+      2027-01-07: entry 7 of 12 in batch 2, as wrap.ach
+      2027-01-06: sent before batches were kept
+
+`list` shows what every originator has sent or reserved for one day:
+
+    Settlement day (blank for 2027-01-07):
+    Batches settling on 2027-01-07:
+    12345678 Acme: 290 numbers sent
+      Before batches were kept: 250 numbers
+      Batch 1: 40 numbers, as vendors.ach
+        123456780000251 to 123456780000290
+      Still reserved: 1 number
+        123456780000291
+
+Both work while another session is working on an originator, and both say so if an originator's file
+can't be read. Numbers that an earlier version recorded are known to be sent, but have no batch.
+
+**Give every clerk this version at once.** It opens an earlier version's files. But once it has added
+or picked an originator, an earlier version calls that file damaged, though it needs no remedy.
+
 ## If a file is damaged or missing
 
 Each originator has a folder in the data folder, named by its prefix, and its state is the
@@ -64,15 +95,17 @@ doesn't help. Close every session, keep a copy of whatever is left, and choose a
   batch for.
 
 After any but the first, only issue numbers for settlement days that have no forgotten batch. Mind
-the batches that were sent ahead with `--day`.
+the batches that were sent ahead with `--day`. A forgotten batch isn't found or listed either, and its
+reference can be used again.
 
 ## What's proved
 
 **From the clerk's answers to the printed numbers**
-- A batch belongs to the originator that was picked, and has the size that was typed.
+- A batch belongs to the originator that was picked, and has the size and any reference that were
+  typed.
 - What's printed for a batch is a heading and then all of its runs, each from its first number to its
   last. Every number is fifteen digits: that originator's prefix, and then the sequence number.
-- A batch is only shown once its reservation has been saved, and the clerk is only asked about it
+- A batch is only issued once its reservation has been saved, and the clerk is only asked about it
   once all of it has been printed.
 - A batch that was just reserved is only recorded after a yes, and only abandoned after a no. One that
   an earlier session left is only recorded after `sent`, and only abandoned after `abandon`.
@@ -82,9 +115,21 @@ the batches that were sent ahead with `--day`.
   originator and day.
 - It starts at the counter, wraps from 9999999 to 0000001, and skips only the numbers that were
   recorded for that day. Recording it leaves the counter one step past its last number.
-- It's refused as too large, with nothing reserved, exactly when it's larger than what's left.
-  Otherwise reserving it can only fail if the save does.
+- It's refused as a repeat exactly when a sent batch of that originator and day has its reference.
+  Otherwise it's refused as too large exactly when it's larger than what's left. A refusal reserves
+  nothing, and reserving any other batch can only fail if the save does.
 - Recording it uses up all of its numbers and no others. Abandoning it puts everything back as it was.
+
+**Kept batches**
+- Recording a batch keeps it as its day's latest, with its reference and the runs that were shown, in
+  the same order. No save changes, reorders or drops a kept batch that was read.
+- In whatever is read or saved, each kept number is used for its day and is in just one of that day's
+  batches, and no two of those batches share a reference.
+- The search behind `find` gives each day on which a number is used or reserved exactly once, latest
+  first, and no other day. It has the right batch, entry, size and reference, and only takes a number
+  as sent before batches were kept if none of that day's batches has it. Reading the typed number and
+  printing the answer are only tested.
+- Finding and listing never write, rename, remove or lock a file. They only read, and sync a folder.
 
 **What's saved**
 - Locking, reserving, recording and abandoning each save before they succeed, and only to the file
@@ -106,6 +151,10 @@ a kill would. So these are only tested:
 - That a saved file is what the next session finds, after kills, power cuts and failing disks.
 - That an add which is cut short leaves a whole originator or none.
 - That sessions which run at once never get the same number.
+- That what `list` has shown survives a power cut, and that `find` and `list` work beside another
+  session and never take an unreadable originator as empty.
+- That `list` accounts for each used number once, and that its counts are right.
+- That answers take under a second with 50,000 kept batches.
 - That each originator has its own path in the data folder, and which folder that is.
 - That an originator whose file is missing or can't be read stays in the menu, and doesn't hold up the
   others.

@@ -24,10 +24,19 @@ None.
 12. Finding and listing change nothing that's saved, and never take an originator whose file is
     missing or unreadable as empty.
 13. No two sent batches of one originator and settlement day share a reference.
+14. Once the program says that the next number is set, the setting isn't lost, even after a kill or a
+    power cut.
+15. Setting the next number uses up no numbers on any day, and changes nothing for any other originator.
 
 ## Other rules
 - The sequence runs from 0000001 to 9999999, so an originator has 9,999,999 numbers a day. Its one
-  counter carries on across days.
+  counter carries on across days. `next` sets it, higher or lower, and batches still skip the numbers
+  that are used for their day. The numbers that it passes over don't count as sent.
+- `next` works while an earlier session's batch is still reserved, and doesn't ask about it. That batch
+  keeps its numbers. Whether it's then recorded or abandoned, new batches count on from the number
+  that was set last.
+- `next` only holds an originator while it saves. If another session has it, the clerk is told to try
+  again, even if its file can't be read either. A save that fails ends the session with the reason.
 - The settlement day is the local date at the moment when the batch is reserved, unless `--day` names
   another. Weekends and holidays aren't treated specially.
 - An unanswered batch stays reserved, and whoever next picks that originator is asked about it.
@@ -35,7 +44,8 @@ None.
   starts it afresh.
 - Clerks who serve one originator use one data folder, on one machine. `--data` is optional.
 - An older copy of a file, or an edit that leaves it valid, is believed. There's no checksum.
-- Abandoning a batch leaves the counter where it was, so the next batch starts with the same number.
+- Abandoning a batch leaves the counter where it was, so the next batch starts with the same number,
+  unless `next` has set another.
 - An originator has at most one reserved batch. It keeps the settlement day that it was reserved for.
 - One session works on an originator at a time, from picking it until it's back at the menu. Another
   that picks it meanwhile is told to try again, and can still serve the other originators.
@@ -57,7 +67,7 @@ None.
 - `find` gives the latest day first, and `list` gives the originators in the menu's order. Each answer
   reads the files afresh, even while another session is working on an originator.
 - A blank answer to `list` means the day that its question named, even if midnight has passed since.
-- At `find` and `list`, an answer that isn't UTF-8 gets that question's own hint.
+- At `find`, `list` and `next`, an answer that isn't UTF-8 gets that question's own hint.
 - With 50,000 batches kept for one originator, each answer, and each reserving or recording, takes
   under a second.
 - `sent` and `abandon` count only as whole words, in either case, with any spaces around them. Any
@@ -65,8 +75,8 @@ None.
   was just reserved.
 - Esc at the menu, Ctrl-C, Ctrl-D and the end of the input all end the session.
 - An originator whose file or folder can't be read is marked in the menu. Picking it ends the session
-  with the reason, and the others work as usual. `find` and `list` say that it can't be read, and go
-  on. A link that leads out of the data folder isn't followed, so it counts as unreadable.
+  with the reason, and the others work as usual. `find`, `list` and `next` say that it can't be read,
+  and go on. A link that leads out of the data folder isn't followed, so it counts as unreadable.
 - Every folder in the data folder whose name is eight digits is an originator's. If it has no
   originator.json, it counts as unreadable, its prefix can't be added, and picking it says to put the
   file back. That goes for an empty folder too, such as one left by an earlier version's unfinished add.

@@ -576,6 +576,8 @@ test "a damaged file issues nothing, and is left as it is" with scenarios {
     saved_state.replace("12345678", "87654321"),
     saved_state.replace("unused", "unusex"),
     saved_state.replace("reserved", "reservex"),
+    saved_state.replace(`"counter":8`, `"counter":8,"next_counter":0`),
+    saved_state.replace(`"reserved":{"day":"2027-01-07","size":3}`, `"next_counter":2`),
   )
   with_acme(() => {
     write_file(acme_file, damaged)

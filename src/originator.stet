@@ -23,16 +23,19 @@ pub data TooLarge { left: Int }
 pub data AlreadySent { reference: Reference, index: Size }
 
 // Reserving a batch doesn't move the counter or change a pool. Only recording it does, so its
-// numbers can always be worked out again, and releasing it has nothing to undo.
+// numbers can always be worked out again, and releasing it has nothing to undo. That's why a number
+// that's set while a batch is reserved waits in `next_counter`, until that batch is settled.
 pub type Originator {
   pub readonly prefix: Prefix,
   pub readonly name: Name,
   pub readonly counter: Sequence,
   pub readonly reserved: Batch?,
+  next_counter: Sequence? = none,
   unused: Map<Date, Pool>,                   // A day is only here once it has a recorded batch.
   kept: Map<Date, List<SentBatch>> = Map(),  // Earlier versions used numbers, and kept no batches.
 }
   claim if @reserved is some(batch) { batch.size <= left_in(@unused, batch.day) }
+  claim if @reserved is none { @next_counter is none }
 
   claim every method { @remembers(old self) }
 
@@ -198,7 +201,8 @@ pub fn Originator.reserved_runs(self) -> List<Run> {
 }
 
 // All of the batch's numbers are now used on its day, and no other number is, on any day. The
-// counter is one step past the last of them, and the batch is kept as that day's latest.
+// counter is one step past the last of them, unless a number was set meanwhile, and the batch is
+// kept as that day's latest.
 pub spec fn Originator.is_recording_of(self, earlier: Originator) -> Bool {
   opaque
 
@@ -207,7 +211,11 @@ pub spec fn Originator.is_recording_of(self, earlier: Originator) -> Bool {
     and @reserved is none
     and earlier.reserved is some(batch)
     and earlier.reserved_runs().last() is some(final)
-    and steps(final.last, @counter) == 1
+    and (if earlier.next_counter is some(next) {
+      @counter == next
+    } else {
+      steps(final.last, @counter) == 1
+    })
     and (every day: Date {
       @batches_on(day)
         == earlier.batches_on(day)
@@ -239,21 +247,43 @@ pub fn Originator.record(edit self) {
   runs = pool.draw(@counter, batch.size)
   end = runs[runs.size - 1].last
 
-  @counter = if end == last_sequence { 1 } else { end + 1 }
+  @counter = @next_counter.take() else if end == last_sequence { 1 } else { end + 1 }
   @unused[batch.day] = pool
   @kept.get_or_insert(batch.day, []).push(SentBatch { runs, reference: batch.reference })
   @reserved = none
 }
 
-// Everything is as it was before the batch was reserved.
+// Everything is as it was before the batch was reserved, apart from a number that was set
+// meanwhile.
 pub spec fn Originator.is_release_of(self, earlier: Originator) -> Bool {
-  identical(self, Originator { ..earlier, reserved: none })
+  counter = earlier.next_counter else earlier.counter
+  identical(self, Originator { ..earlier, counter, reserved: none, next_counter: none })
 }
 
 pub fn Originator.release(edit self) {
   claim @is_release_of(old self)
 
+  @counter = @next_counter.take() else @counter
   @reserved = none
+}
+
+// New batches count on from this number, and everything else is as it was.
+pub spec fn Originator.is_setting_of(self, earlier: Originator, next: Sequence) -> Bool {
+  if earlier.reserved is none {
+    identical(self, Originator { ..earlier, counter: next })
+  } else {
+    identical(self, Originator { ..earlier, next_counter: next })
+  }
+}
+
+pub fn Originator.set_next(edit self, next: Sequence) {
+  claim @is_setting_of(old self, next)
+
+  // It uses up no numbers, and doesn't change those that a clerk has been shown.
+  claim every day: Date { @left_on(day) == (old self).left_on(day) }
+  claim if @reserved is not none { @reserved_runs() == (old self).reserved_runs() }
+
+  if @reserved is none { @counter = next } else { @next_counter = next }
 }
 
 // However many batches come between them, a later batch of the same day shares no number with one

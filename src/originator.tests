@@ -81,6 +81,31 @@ test "a reference is refused on the day that it was sent, whatever the size" {
   expect sender.send(8, 1, "a.ach") == [(4, 4)]
 }
 
+test "batches count on from a number that's set, and skip what their day has used" {
+  var sender = acme()
+  sender.set_next(500)
+  expect sender.send(7, 3) == [(500, 502)]
+  sender.set_next(499)
+  expect sender.left_on(january(7)) == 9_999_996
+  expect sender.send(7, 2) == [(499, 499), (503, 503)]
+  sender.set_next(501)
+  expect sender.send(8, 1) == [(501, 501)]
+}
+
+test "a reserved batch keeps its numbers, and the last number set outlasts it" (is_sent: Bool) {
+  var sender = acme()
+  sender.reserve(Batch { day: january(7), size: 5 })
+  sender.set_next(900)
+  sender.set_next(4)
+  expect sender.reserved_runs() == [Run { first: 1, last: 5 }]
+
+  if is_sent { sender.record() } else { sender.release() }
+  expect sender.batches_on(january(7))
+    == if is_sent { [SentBatch { runs: [Run { first: 1, last: 5 }] }] } else { [] }
+  expect sender.send(8, 2) == [(4, 5)]
+  expect sender.send(8, 1) == [(6, 6)]
+}
+
 test "a name can't be blank, or act on the terminal" {
   expect is_name("Café Müller & Co")
   expect not is_name(each("", "  ", "a\nb", "\u{1b}[2J"))

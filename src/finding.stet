@@ -7,9 +7,7 @@ import ./originator { Originator, Reference }
 import ./pool { Run, Sequence, is_at, times_in, total }
 import ./store { Store }
 import ./trace_number
-import ./wording { as_reference, ordinal, unreadable }
-
-const number_hint = "A trace number is exactly fifteen digits."
+import ./wording { as_reference, number_hint, ordinal, unknown_prefix, unreadable }
 
 // A number's index among its batch's numbers, and that batch's size and reference.
 data Entry { index: Int, size: Int, reference: Reference? }
@@ -34,7 +32,7 @@ fn answer_for(data: Store, typed: Str) -> Text {
   }
 
   (prefix, ending) = trace_number.parse(typed) else return number_hint
-  if not data.prefixes().has(prefix) { return "No originator has the prefix {prefix}." }
+  if not data.prefixes().has(prefix) { return unknown_prefix(prefix) }
   originator = data.inspect(prefix) catch _ { return unreadable(prefix) }
   found = if Sequence.of(ending) is some(number) { places(originator, number) } else { [] }
 

@@ -9,7 +9,7 @@ import ./pool { Run }
 import ./request { Request }
 import ./store { InUse, Locked, Reservation, Store }
 import ./trace_number { Prefix, run_text }
-import ./wording { as_reference, numbers, ordinal }
+import ./wording { as_reference, in_use, numbers, ordinal }
 
 const verdict_hint = "Type sent or abandon."
 
@@ -35,10 +35,7 @@ table Origin    | label: Str {
 }
 
 pub fn serve(data: Store, prefix: Prefix, calendar: Calendar) {
-  locked = data.lock(prefix) catch InUse {} {
-    return tell("Another session is working on {prefix}. Try again when it has finished.")
-  }
-
+  locked = data.lock(prefix) catch InUse {} { return tell(in_use(prefix)) }
   if locked.originator.reserved is none { return issue_batch(locked, calendar) }
 
   tell("This batch was never recorded or abandoned. Find out whether its file was sent.")

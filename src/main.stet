@@ -12,7 +12,7 @@ import ./listing
 import ./originator { Originator }
 import ./request
 import ./session
-import ./store { Changed, Damaged, Locked, Missing, Reservation, Store }
+import ./store { Changed, Damaged, Locked, Missing, Reservation, Store, Unreadable }
 import ./trace_number
 
 // A batch belongs to the originator that was picked, and has the size and the reference that were
@@ -54,10 +54,16 @@ claim before Locked.save(saved) {
 // The file that a save replaces is the one that the session last read or saved.
 claim before Locked.save(saved) { saved.expects_latest() }
 
-// A save either repeats what was read, or is one step on from the save before it.
+// A save repeats what was read, is one step on from the save before it, or sets the next number
+// to the one that was just typed, for the originator that has its prefix.
 claim before Locked.save(saved) {
   (last Store.load(_, _) returned loaded and identical(saved.originator, loaded.originator))
     or (last Locked.save(earlier) returned _ and saved.is_step_from(earlier))
+    or (last Locked.save(earlier) returned _
+      and last clerk.ask returned typed
+      and trace_number.parse(typed) is some((prefix, next))
+      and saved.originator.prefix == prefix
+      and saved.is_setting_from(earlier, next))
 }
 
 // Only adding an originator starts a counter afresh.
@@ -76,6 +82,7 @@ claim never uses files except [
 claim never uses Locked.save except [
   Store.lock,
   Locked.reserve,
+  Locked.set_next,
   Reservation.record,
   Reservation.release,
 ]
@@ -133,6 +140,7 @@ fn main() -> u8 {
       Changed(problem) => report(1, "{problem}")
       Damaged(problem) => report(1, "{problem}")
       Missing(problem) => report(1, "{problem}")
+      Unreadable(problem) => report(1, "{problem.cause}")
       io.Error(problem) => report(1, "{problem}")
     }
   }

@@ -48,6 +48,7 @@ test "an originator that's added is in the next session's menu" with scenarios {
         add       Add an originator
         find      Find a trace number
         list      List a day's batches
+        next      Set the next trace number
         quit      Close the program
       Your choice:
 
@@ -721,6 +722,8 @@ test "an originator that can't be read is marked, and holds up no other" with sc
       :dead_link => replace_by_link(file, "gone")
     }
 
+    expect set_next("000000420004500") == "00000042: its file can't be read."
+
     result = run_session("12345678\n1\ny\n00000042\n1\ny\n")
     expect result.stdout.contains("00000042  (its file can't be read)")
     expect runs_in(result.stdout) == ["123456780000001"] and result.stdout.contains("Recorded")
@@ -1352,5 +1355,135 @@ test "find and list agree with what the clerks were shown" (orders: Orders, leav
     wanted = leftovers + [5, 6, 8, 499, 502, 9_999_996]
     typed_numbers = wanted.map(number => "12345678{number.zero_pad(7)}")
     expect found_for(typed_numbers.map(text => text[..])) == wanted.map(n => expected_find(seen, n))
+  })
+}
+
+const next_question = "Next trace number (blank to go back):\n"
+
+// What `next` prints for this number, up to the menu.
+fn set_next(number: Str) -> Text {
+  result = run_session("next\n{number}\nquit\n")
+  expect result.exit_code == 0
+  between(result.stdout, next_question, "\nOriginator:")
+}
+
+fn set_for_acme(number: Str) {
+  expect set_next(number) == "Acme's numbers carry on from {number}."
+}
+
+fn abandon(size: Int) -> List<Text> { runs_in(run_session("12345678\n{size}\nn\n").stdout) }
+
+test "numbers carry on from the one that's set, and those passed over aren't sent" with scenarios {
+  expected = """
+    Batches settling on 2027-01-07:
+    12345678 Acme: 250 numbers sent
+      Batch 1: 250 numbers, as payroll.ach
+        123456780004500 to 123456780004749
+    """
+  with_acme(() => {
+    first = start_command(arguments())
+    answer(first, "next\n", next_question)
+    answer(first, "123456780004500\n", "Acme's numbers carry on from 123456780004500.\nOriginator:")
+    first.signal(:kill)
+    expect first.wait_for_exit(5s) is not none
+
+    output = run_session("12345678\n250 as payroll.ach\ny\n").stdout
+    expect output.contains("Acme has 9,999,999 numbers left for 2027-01-07.")
+    expect runs_in(output) == ["123456780004500 to 123456780004749"]
+    expect abandon(1) == ["123456780004750"]
+
+    expect days_of("123456780004499") == ["It isn't sent or reserved."]
+    expect days_of("123456780004500") == ["2027-01-07: entry 1 of 250 in batch 1, as payroll.ach"]
+    expect listed() == expected
+  })
+}
+
+test "a batch wraps from the number that's set, and abandoning it keeps the setting"
+    with scenarios {
+  with_acme(() => {
+    set_for_acme("123456789999998")
+    expect abandon(5)
+      == ["123456789999998 to 123456789999999", "123456780000001 to 123456780000003"]
+    expect abandon(1) == ["123456789999998"]
+  })
+}
+
+test "a slip can be put right, and no other originator changes" with scenarios {
+  bolt_file = "data/87654321/originator.json"
+  with_acme(() => {
+    _ = run_session("add\n87654321\nBolt\n")
+    before = read_file(bolt_file)
+    set_for_acme("123456780450000")
+    set_for_acme("123456780045000")
+    expect send(2) == ["123456780045000 to 123456780045001"]
+    expect read_file(bolt_file) == before
+    expect runs_in(run_session("87654321\n1\n").stdout) == ["876543210000001"]
+  })
+}
+
+test "the number that's set is for every settlement day" with scenarios {
+  with_acme(() => {
+    _ = send(10)
+    set_for_acme("123456780000500")
+    expect send(3, day: 8) == ["123456780000500 to 123456780000502"]
+    output = run_session("12345678\n2\n").stdout
+    expect output.contains("Acme has 9,999,989 numbers left for 2027-01-07.")
+    expect runs_in(output) == ["123456780000503 to 123456780000504"]
+  })
+}
+
+test "a bad next number gets its hint and the question, and sets nothing" with scenarios {
+  typed = concat([
+    "next\n4500\n12345678 0004500\n12345678+004500\n",
+    [0xff],
+    "\n123456780000000\n999999990000000\n999999990000001\n\n",
+  ])
+  expected = "{next_question}A trace number is exactly fifteen digits.\n".repeat(4)
+    + "{next_question}A sequence number is from 0000001 to 9999999.\n".repeat(2)
+    + "{next_question}No originator has the prefix 99999999.\n{next_question}Originator:"
+  with_acme(() => {
+    expect run_session(typed).stdout.contains(expected)
+    expect send(1) == ["123456780000001"]
+  })
+}
+
+test "the next number isn't set while another session has the originator" with scenarios {
+  with_acme(() => {
+    first = start_command(arguments())
+    answer(first, "12345678\n", "Batch size")
+    expect set_next("123456780004500")
+      == "Another session is working on 12345678. Try again when it has finished."
+    answer(first, "1\n", "\n  123456780000001\n")
+  })
+}
+
+test "the next number isn't set while the file is missing or damaged" with scenarios {
+  replacement: Text? = each(none, "", saved_state.replace("12345678", "87654321"))
+  with_acme(() => {
+    _ = send(250)
+    io.rename(acme_path, "elsewhere.json")
+    if replacement is some(text) { write_file(acme_file, text) }
+    expect set_next("123456780004500") == acme_unreadable and read_file(acme_file) == replacement
+
+    io.rename("elsewhere.json", acme_path)
+    expect send(1) == ["123456780000251"]
+  })
+}
+
+test "a next number that can't be saved is an error, and not an unreadable file" with scenarios {
+  with_acme(() => {
+    set_disk_fault(:full)
+    result = run_session("next\n123456780004500\nquit\n")
+    expect result.exit_code == 1 and result.stderr.contains(acme_file)
+    expect result.stdout.ends_with(next_question)
+  })
+}
+
+test "on a terminal, a clerk sets the next number" with scenarios {
+  with_acme(() => {
+    session = start_on_terminal()
+    press(session, "next\r", next_question.trim())
+    press(session, " 123456780004500 \r", "Acme's numbers carry on from 123456780004500.")
+    press(session, "acme\r1\r", "  123456780004500\n")
   })
 }

@@ -3,6 +3,7 @@ import ./clerk { Choice, tell }
 import ./finding
 import ./issuing { Calendar }
 import ./listing
+import ./next_number
 import ./originator { Name }
 import ./store { AlreadyAdded, Store }
 import ./trace_number { Prefix }
@@ -26,6 +27,7 @@ pub fn run(data: Store, calendar: Calendar) {
     choices.push(Choice { key: "add", label: "Add an originator" })
     choices.push(Choice { key: "find", label: "Find a trace number" })
     choices.push(Choice { key: "list", label: "List a day's batches" })
+    choices.push(Choice { key: "next", label: "Set the next trace number" })
     choices.push(Choice { key: "quit", label: "Close the program" })
 
     index = clerk.choose("Originator", choices)
@@ -38,6 +40,7 @@ pub fn run(data: Store, calendar: Calendar) {
       "add" => add_originator(data)
       "find" => finding.run(data)
       "list" => listing.run(data, calendar.day())
+      "next" => next_number.run(data)
       else => return
     }
   }

@@ -5,6 +5,7 @@ import file_changes { Snapshot }
 import io
 import json
 import ./originator { AlreadySent, Batch, Name, Originator, TooLarge }
+import ./pool { Sequence }
 import ./trace_number { Prefix }
 
 const file_name = "originator.json"
@@ -29,6 +30,10 @@ pub Missing is Shown {
     "{@file} is missing. Put it back, since it says which numbers have been sent"
   }
 }
+
+// An originator's folder or file couldn't be opened or read, which is told apart from a failed
+// save.
+pub data Unreadable { cause: io.Error }
 
 // Something else replaced or removed a file while this session had it locked.
 pub data Changed { file: Text }
@@ -139,8 +144,9 @@ pub fn Store.load(self, prefix: Prefix) -> Loaded {
   }
 
   file = @file_of(prefix)
-  contents = io.read(file) catch io.Error { reason: :missing, .. } {
-    fail Missing { file: file.display() }
+  contents = io.read(file) catch cause {
+    if cause.reason is :missing { fail Missing { file: file.display() } }
+    fail Unreadable { cause }
   }
 
   originator = json.decode_saved<Originator>(contents) catch e {
@@ -198,7 +204,11 @@ pub fn Store.lock(self, prefix: Prefix) -> Locked {
     result.originator.prefix == prefix and result.file == @file_of(prefix) and is_saved(result)
   }
 
-  lock = io.lock(@lock_of(prefix), wait: 0s) catch io.Error { reason: :busy, .. } { fail InUse {} }
+  lock = io.lock(@lock_of(prefix), wait: 0s) catch cause {
+    if cause.reason is :busy { fail InUse {} }
+    fail Unreadable { cause }
+  }
+
   Loaded { originator, contents } = @load(prefix)
   seen = Snapshot { bytes: contents }
   var locked = Locked { originator, file: @file_of(prefix), seen, lock }
@@ -256,6 +266,21 @@ pub spec fn Locked.is_step_from(self, earlier: Locked) -> Bool {
     } else {
       now.is_recording_of(was) or now.is_release_of(was)
     }
+}
+
+// The same file, with the next number set.
+pub spec fn Locked.is_setting_from(self, earlier: Locked, next: Int) -> Bool {
+  @file == earlier.file
+    and Sequence.of(next) is some(number)
+    and @originator.is_setting_of(earlier.originator, number)
+}
+
+pub fn Locked.set_next(take self, next: Sequence) {
+  claim before Locked.save(saved) { saved.is_setting_from(old self, next) }
+  claim if succeeds { Locked.save returned _ } else { Locked.save failed _ }
+
+  @originator.set_next(next)
+  @save()
 }
 
 // A batch whose reservation is safely on disk, so that its numbers may be shown. It keeps the

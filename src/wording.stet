@@ -2,6 +2,8 @@
 import ./originator { Reference }
 import ./trace_number { Prefix }
 
+pub const number_hint = "A trace number is exactly fifteen digits."
+
 pub fn numbers(count: Int) -> Text { count.with_noun("number", "numbers") }
 
 // Batches and their entries are counted from 1.
@@ -13,3 +15,9 @@ pub fn as_reference(reference: Reference?) -> Text {
 }
 
 pub fn unreadable(prefix: Prefix) -> Text { "{prefix}: its file can't be read." }
+
+pub fn unknown_prefix(prefix: Prefix) -> Text { "No originator has the prefix {prefix}." }
+
+pub fn in_use(prefix: Prefix) -> Text {
+  "Another session is working on {prefix}. Try again when it has finished."
+}

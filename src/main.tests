@@ -914,11 +914,31 @@ test "a bad day or time zone stops the program before it starts" with scenarios 
 
 type Verdict = sent | abandoned | unanswered
 type SmallSize = Int where 1 <= it <= 5
-data Visit { is_second_originator: Bool, is_second_day: Bool, size: SmallSize, verdict: Verdict }
+type Start = Int where 0 <= it < starts.size
+
+data Visit {
+  is_second_originator: Bool,
+  is_second_day: Bool,
+  size: SmallSize,
+  verdict: Verdict,
+  set_before: Start?,
+  set_while_reserved: Start?,
+}
+
 type Visits = List<Visit> where it.size <= 16
 
 // Both days have just these numbers left, so that a few small batches wrap and use them up.
 const leftovers: List<Int> = [1, 2, 3, 4, 7, 500, 501, 9_999_997, 9_999_998, 9_999_999]
+
+// Next numbers to set, both used and unused.
+const starts: List<Int> = [1, 3, 5, 501, 502, 9_999_999]
+
+// Returns the number before the one that it sets.
+fn set_start(prefix: Str, start: Start) -> Int {
+  number = "{prefix}{starts[start].zero_pad(7)}"
+  expect set_next(number) == "Acme's numbers carry on from {number}."
+  starts[start] - 1
+}
 
 fn nearly_used_up(prefix: Str) -> Text {
   runs = [(1, 4), (7, 7), (500, 501), (9_999_997, 9_999_999)].map(
@@ -956,6 +976,8 @@ test "sessions agree with a plain list of used numbers" (visits: Visits) with sc
       who = if visit.is_second_originator { 1 } else { 0 }
       prefix = prefixes[who]
       day = if visit.is_second_day { 8 } else { 7 }
+      if visit.set_before is some(start) { latest[who] = set_start(prefix, start) }
+
       unused = leftovers.filter(number => not used.has((who, day, number)))
       in_turn = unused.filter(n => n > latest[who]) + unused.filter(n => n <= latest[who])
       reply = match visit.verdict {
@@ -973,13 +995,14 @@ test "sessions agree with a plain list of used numbers" (visits: Visits) with sc
 
       batch = in_turn[..visit.size]
       expect numbers_in(output, prefix) == batch
-      if visit.verdict is :unanswered {
-        expect numbers_in(run_session("{prefix}\nsent\n", day: 9).stdout, prefix) == batch
-      }
-
       if visit.verdict is not :abandoned {
         for number in batch { used.push((who, day, number)) }
         latest[who] = batch[batch.size - 1]
+      }
+
+      if visit.verdict is :unanswered {
+        if visit.set_while_reserved is some(start) { latest[who] = set_start(prefix, start) }
+        expect numbers_in(run_session("{prefix}\nsent\n", day: 9).stdout, prefix) == batch
       }
     }
   })
@@ -1485,5 +1508,87 @@ test "on a terminal, a clerk sets the next number" with scenarios {
     press(session, "next\r", next_question.trim())
     press(session, " 123456780004500 \r", "Acme's numbers carry on from 123456780004500.")
     press(session, "acme\r1\r", "  123456780004500\n")
+  })
+}
+
+test "an earlier batch keeps its numbers, and settling it keeps the setting" with scenarios {
+  (reply, number, place, next) = each(
+    ("sent", "123456780004500", "2027-01-07: entry 100 of 250 in batch 1", "123456780004500"),
+    ("sent", "123456780000001", "2027-01-07: entry 100 of 250 in batch 1", "123456780000251"),
+    ("abandon", "123456780004500", "It isn't sent or reserved.", "123456780004500"),
+    ("abandon", "123456780000100", "It isn't sent or reserved.", "123456780000100"),
+  )
+  with_acme(() => {
+    leave_reserved()
+    before = listed()
+    set_for_acme("123456780450000")
+    set_for_acme(number)
+    expect listed() == before
+    expect days_of("123456780000100") == ["2027-01-07: entry 100 of 250 in the reserved batch"]
+
+    expect run_session("12345678\n{reply}\n").stdout.contains(earlier_batch)
+    expect days_of("123456780000100") == [place]
+    expect send(1) == [next]
+  })
+}
+
+test "a saved reservation keeps its numbers, and a saved setting follows it" with scenarios {
+  with_acme(() => {
+    write_file(acme_file, saved_state.replace(`"counter":8`, `"counter":8,"next_counter":4500`))
+    expect record_reserved() == ["123456780000008", "123456780000002 to 123456780000003"]
+    expect send(1, day: 8) == ["123456780004500"]
+  })
+}
+
+test "whatever fails, a number that's said to be set survives a power cut" with scenarios {
+  is_reserved = each(false, true)
+  with_acme(() => {
+    if is_reserved { leave_reserved() } else { _ = send(250) }
+    output = simulate(() => run_session("next\n123456780004500\n")).stdout
+    power_loss()
+    _ = record_reserved()
+    expect runs_in(listed()) == ["123456780000001 to 123456780000250"]
+
+    next = send(1)
+    if output.contains("carry on from") {
+      expect next == ["123456780004500"]
+    } else if output.contains(acme_unreadable) {
+      expect next == ["123456780000251"]
+    } else {
+      expect next == ["123456780004500"] or next == ["123456780000251"]
+    }
+  })
+}
+
+test "whatever fails as an earlier batch is settled, the setting is kept" with scenarios {
+  reply = each("sent", "abandon")
+  with_acme(() => {
+    leave_reserved()
+    set_for_acme("123456780004500")
+    _ = simulate(() => run_session("12345678\n{reply}\n"))
+    power_loss()
+    _ = record_reserved()
+    expect send(1) == ["123456780004500"]
+  })
+}
+
+test "when one clerk sets the number while another sends, neither is undone" with scenarios {
+  with_acme(() => {
+    outputs = simulate(only: [], () => {
+      tasks.map(["next\n123456780004500\n", "12345678\n3\ny\n"], input => run_session(input).stdout)
+    })
+
+    is_set = outputs[0].contains("carry on from")
+    expect is_set != outputs[0].contains("Another session")
+    expect runs_in(listed()) == runs_in(outputs[1])
+
+    expected = match (is_set, runs_in(outputs[1]).join(", ")) {
+      (true, "123456780004500 to 123456780004502") => "123456780004503"
+      (true, "123456780000001 to 123456780000003" | "") => "123456780004500"
+      (false, "123456780000001 to 123456780000003") => "123456780000004"
+      else => panic("one of the clerks goes first")
+    }
+
+    expect send(1) == [expected]
   })
 }

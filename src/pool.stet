@@ -135,7 +135,8 @@ fn Pool.draw_run(edit self, counter: Sequence, max_size: BatchSize) -> Run {
   claim comes_before(result, @runs, counter)
 
   // If nothing is left from the counter on, it wraps to the lowest unused number.
-  at = @runs.find_where(run => run.last >= counter) else 0
+  passed = @runs.partition_point(run => run.last < counter)
+  at = if passed < @runs.size { passed } else { 0 }
   source = @runs.remove(at)
   first = if source.first <= counter <= source.last { counter } else { source.first }
   last = first + min(max_size - 1, source.last - first)

@@ -3,25 +3,28 @@
 set -eu
 
 # Writes a file whose batches each have one number, and take turns among this many days from
-# 2027-01-07. Two days leave each other's numbers in the most pieces, which is the slowest case.
+# 2027-01-07. Two days leave each other's numbers in many pieces. With a step of 2, `next` has
+# passed over a number before each batch, which leaves the most pieces and is the slowest case.
 keep_batches() {
   mkdir -p data/12345678
-  awk -v days="$1" -v count=50000 '
+  awk -v days="$1" -v step="${2:-1}" -v count=50000 '
     function run(first, last) { return sprintf("{\"first\":%d,\"last\":%d}", first, last) }
     function start_day(day) { printf "%s\"2027-01-0%d\":", (day ? "," : ""), 7 + day }
     BEGIN {
-      printf "{\"prefix\":\"12345678\",\"name\":\"Acme\",\"counter\":%d,\"unused\":{", count + 1
+      end = count * step
+      printf "{\"prefix\":\"12345678\",\"name\":\"Acme\",\"counter\":%d,\"unused\":{", end + 1
       for (day = 0; day < days; day++) {
         start_day(day)
         printf "{\"runs\":["
-        for (n = 1; n <= count; n++) if ((n - 1) % days != day) printf "%s,", run(n, n)
-        printf "%s]}", run(count + 1, 9999999)
+        for (n = 1; n <= end; n++) if ((n / step - 1) % days != day) printf "%s,", run(n, n)
+        printf "%s]}", run(end + 1, 9999999)
       }
       printf "},\"kept\":{"
       for (day = 0; day < days; day++) {
         start_day(day)
         for (n = day + 1; n <= count; n += days) {
-          printf "%s{\"runs\":[%s],\"reference\":\"%d.ach\"}", (n > days ? "," : "["), run(n, n), n
+          runs = run(n * step, n * step)
+          printf "%s{\"runs\":[%s],\"reference\":\"%d.ach\"}", (n > days ? "," : "["), runs, n
         }
         printf "]"
       }
@@ -59,3 +62,20 @@ expect_line '  2027-01-07: entry 9,974,999 of 9,974,999 in batch 25,001, as rest
 session list ''
 expect_line '12345678 Acme: 9,999,999 numbers sent'
 sed -n '/^  Batch 25,001:/,$ s/^  \(  123456780\)/\1/p' out | cmp - shown
+
+# The largest batch starts among the gaps, and keeps its numbers when the next one is set again.
+keep_batches 1 2
+session next 123456780050000
+code=0
+printf '12345678\n9949999\n' | timeout 2 "$PROGRAM" --data data --day 2027-01-07 > out 2> err \
+  || code=$?
+[ "$code" = 1 ]
+grep '^  123456780' out > shown
+[ "$(head -n 1 shown)" = '  123456780050001' ]
+[ "$(grep -c '' shown)" = 50001 ]
+session next 123456780004500
+expect_line "Acme's numbers carry on from 123456780004500."
+session 12345678 sent
+grep '^  123456780' out | cmp - shown
+session list ''
+expect_line '12345678 Acme: 9,999,999 numbers sent'

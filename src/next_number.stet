@@ -1,7 +1,7 @@
 // What happens when a clerk picks `next`: an originator's numbers carry on from the one typed.
 import ./clerk { tell }
 import ./pool { Sequence }
-import ./store { Damaged, InUse, Missing, Store, Unreadable }
+import ./store { Damaged, InUse, Locked, Missing, Store, Unreadable }
 import ./trace_number { Prefix }
 import ./wording { in_use, number_hint, unknown_prefix, unreadable }
 
@@ -27,6 +27,13 @@ pub fn run(data: Store) {
 
 // Returns what to tell the clerk.
 fn set(data: Store, prefix: Prefix, next: Sequence, typed: Str) -> Text {
+  // The clerk is either told why nothing was set, or the setting has been saved.
+  claim if succeeds {
+    Locked.set_next returned _
+      or (Locked.set_next never called
+        and (result == in_use(prefix) or result == unreadable(prefix)))
+  }
+
   locked = data.lock(prefix) catch e {
     return match e {
       InUse(_) => in_use(prefix)

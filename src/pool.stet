@@ -136,6 +136,7 @@ fn Pool.draw_run(edit self, counter: Sequence, max_size: BatchSize) -> Run {
 
   // If nothing is left from the counter on, it wraps to the lowest unused number.
   passed = @runs.partition_point(run => run.last < counter)
+  prove every i in 0..@runs.size { (@runs[i].last < counter) == (i < passed) }
   at = if passed < @runs.size { passed } else { 0 }
   source = @runs.remove(at)
   first = if source.first <= counter <= source.last { counter } else { source.first }

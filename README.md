@@ -73,8 +73,28 @@ first:
 Both work while another session is working on an originator, and both say so if an originator's file
 can't be read. Numbers that an earlier version recorded are known to be sent, but have no batch.
 
-**Give every clerk this version at once.** It opens an earlier version's files. But once it has added
-or picked an originator, an earlier version calls that file damaged, though it needs no remedy.
+## Carrying on from another system
+
+A new originator starts at 0000001. If it has moved from another system, the menu's `next` says where
+its numbers carry on. Type a whole trace number, whose prefix says which originator is meant:
+
+    Next trace number (blank to go back): 123456780004500
+    Acme's numbers carry on from 123456780004500.
+
+New batches count on from there, whatever their settlement day, and still skip the numbers that were
+recorded here for that day. The number may be higher or lower than the present one, so a slip can be
+put right. A batch that's still reserved keeps its numbers, and the setting holds whether that batch is
+then recorded or abandoned.
+
+**The numbers that are passed over don't count as sent,** since we don't know what the other system did
+with them. `find` and `list` don't report them as sent, and a batch can get them after a wrap, or after
+a lower number is set.
+
+## Upgrading
+
+**Give every clerk this version at once.** It opens an earlier version's files. But an earlier version
+may call a file damaged once this one has saved it, though it needs no remedy. The version before `next`
+only does so while a batch that was reserved before the number was set is still unanswered.
 
 ## If a file is damaged or missing
 
@@ -87,7 +107,8 @@ doesn't help. Close every session, keep a copy of whatever is left, and choose a
   it, and nothing is reissued.
 - **Put an older copy back.** That forgets every batch that was reserved or recorded since the copy
   was made. Their numbers can be reissued if you issue more for one of their settlement days. If the
-  copy has a reserved batch, it's asked about again, and abandoning one that was sent reissues it.
+  copy has a reserved batch, it's asked about again, and abandoning one that was sent reissues it. A
+  next number that was set since is forgotten too.
 - **Mend the file by hand.** Any valid file is believed, so a sent number that it no longer counts
   as used can be reissued for that day.
 - **Remove the originator's whole folder, and add it again.** It starts afresh at 0000001, and
@@ -114,11 +135,20 @@ reference can be used again.
 - It has exactly as many as were asked for. None is in it twice, and none has been recorded for that
   originator and day.
 - It starts at the counter, wraps from 9999999 to 0000001, and skips only the numbers that were
-  recorded for that day. Recording it leaves the counter one step past its last number.
+  recorded for that day. Recording it leaves the counter one step past its last number, unless the
+  next number was set while it was reserved.
 - It's refused as a repeat exactly when a sent batch of that originator and day has its reference.
   Otherwise it's refused as too large exactly when it's larger than what's left. A refusal reserves
   nothing, and reserving any other batch can only fail if the save does.
-- Recording it uses up all of its numbers and no others. Abandoning it puts everything back as it was.
+- Recording it uses up all of its numbers and no others. Abandoning it puts everything back as it was,
+  apart from a next number that was set meanwhile.
+
+**Setting the next number**
+- What's saved is the number that was just typed, for the originator that has its prefix. The clerk is
+  only told that it's set once that save has succeeded.
+- It changes nothing else, so it uses up no numbers on any day, and a reserved batch keeps its numbers.
+- The counter goes to that number at once, or else when the reserved batch is recorded or abandoned.
+  Which answers are refused, and with what words, is only tested.
 
 **Kept batches**
 - Recording a batch keeps it as its day's latest, with its reference and the runs that were shown, in
@@ -132,14 +162,15 @@ reference can be used again.
 - Finding and listing never write, rename, remove or lock a file. They only read, and sync a folder.
 
 **What's saved**
-- Locking, reserving, recording and abandoning each save before they succeed, and only to the file
-  that was read after that originator was locked. Reserving changes nothing but the reserved batch.
-- Each of those saves repeats what was read, or reserves, records or abandons one batch. None forgets
-  a used number that was read, and each first checks that the file holds what the session last read
-  or saved.
-- Only adding an originator starts a counter afresh, and only after it has found no folder for that
-  prefix. It saves the file in a draft folder, and then renames that without replacing anything.
-  Nothing else writes or removes a file.
+- Locking, reserving, recording, abandoning and setting the next number each save before they succeed,
+  and only to the file that was read after that originator was locked. Reserving changes nothing but
+  the reserved batch.
+- Each of those saves repeats what was read, sets the next number, or reserves, records or abandons one
+  batch. None forgets a used number that was read, and each first checks that the file holds what the
+  session last read or saved.
+- Only adding an originator starts it afresh, and only after it has found no folder for that prefix.
+  It saves the file in a draft folder, and then renames that without replacing anything. Nothing else
+  writes or removes a file.
 - A file that holds what was saved reads back as the same state.
 
 ## Where the proofs stop
@@ -150,7 +181,7 @@ a kill would. So these are only tested:
 
 - That a saved file is what the next session finds, after kills, power cuts and failing disks.
 - That an add which is cut short leaves a whole originator or none.
-- That sessions which run at once never get the same number.
+- That sessions which run at once never get the same number, or undo each other's next number.
 - That what `list` has shown survives a power cut, and that `find` and `list` work beside another
   session and never take an unreadable originator as empty.
 - That `list` accounts for each used number once, and that its counts are right.

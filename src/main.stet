@@ -66,7 +66,7 @@ claim before Locked.save(saved) {
       and saved.is_setting_from(earlier, next))
 }
 
-// Only adding an originator starts a counter afresh.
+// Only adding an originator starts it afresh.
 claim never uses Originator.new except [Store.add]
 
 // Nothing else changes a file, and each of these has claims about what it saves.

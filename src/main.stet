@@ -46,6 +46,14 @@ spec fn was_typed(word: Str) -> Bool {
   last clerk.ask returned typed and typed.lower_ascii() == word
 }
 
+// The next number is the one that was just typed, for the originator that has its prefix.
+claim before Locked.set_next(locked, next) {
+  last clerk.ask returned typed
+    and trace_number.parse(typed) is some((prefix, ending))
+    and prefix == locked.originator.prefix
+    and ending == next
+}
+
 // No save forgets a used number or a kept batch that was in the file that it replaces.
 claim before Locked.save(saved) {
   last Store.load(_, _) returned loaded and saved.originator.remembers(loaded.originator)

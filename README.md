@@ -124,67 +124,62 @@ reference can be used again.
 **From the clerk's answers to the printed numbers**
 - A batch belongs to the originator that was picked, and has the size and any reference that were
   typed.
-- What's printed for a batch is a heading and then all of its runs, each from its first number to its
-  last. Every number is fifteen digits: that originator's prefix, and then the sequence number.
-- A batch is only issued once its reservation has been saved, and the clerk is only asked about it
-  once all of it has been printed.
+- A batch is saved as reserved, and then all of its runs are printed, before the clerk is asked whether
+  it was sent.
+- Every number in those runs is fifteen digits: that originator's prefix, and then the sequence number.
 - A batch that was just reserved is only recorded after a yes, and only abandoned after a no. One that
   an earlier session left is only recorded after `sent`, and only abandoned after `abandon`.
 
 **Which numbers a batch gets**
 - It has exactly as many as were asked for. None is in it twice, and none has been recorded for that
   originator and day.
-- It starts at the counter, wraps from 9999999 to 0000001, and skips only the numbers that were
-  recorded for that day. Recording it leaves the counter one step past its last number, unless the
-  next number was set while it was reserved.
-- It's refused as a repeat exactly when a sent batch of that originator and day has its reference.
-  Otherwise it's refused as too large exactly when it's larger than what's left. A refusal reserves
-  nothing, and reserving any other batch can only fail if the save does.
-- Recording it uses up all of its numbers and no others. Abandoning it puts everything back as it was,
-  apart from a next number that was set meanwhile.
+- It counts up from the originator's next number, wraps from 9999999 to 0000001, and skips only the
+  numbers that were recorded for that day.
+- Once a size is accepted, the batch is refused if a sent batch of that originator and day has its
+  reference, or else if it's larger than what's left. A refusal reserves nothing. Any other batch is
+  reserved, unless the save fails.
+- Recording it uses up all of its numbers and no others, and the next number is the one after its last.
+  Abandoning it puts everything back as it was. Either way, a next number that was set meanwhile holds.
 
 **Setting the next number**
-- What's saved is the number that was just typed, for the originator that has its prefix. The clerk is
-  only told that it's set once that save has succeeded.
+- What's saved is the number that was just typed, for the originator that has its prefix.
 - It changes nothing else, so it uses up no numbers on any day, and a reserved batch keeps its numbers.
-- The counter goes to that number at once, or else when the reserved batch is recorded or abandoned.
-  Which answers are refused, and with what words, is only tested.
+- It takes effect at once or, if a batch is reserved, when that batch is recorded or abandoned.
 
 **Kept batches**
 - Recording a batch keeps it as its day's latest, with its reference and the runs that were shown, in
-  the same order. No save changes, reorders or drops a kept batch that was read.
-- In whatever is read or saved, each kept number is used for its day and is in just one of that day's
-  batches, and no two of those batches share a reference.
-- The search behind `find` gives each day on which a number is used or reserved exactly once, latest
-  first, and no other day. It has the right batch, entry, size and reference, and only takes a number
-  as sent before batches were kept if none of that day's batches has it. Reading the typed number and
-  printing the answer are only tested.
-- Finding and listing never write, rename, remove or lock a file. They only read, and sync a folder.
+  the same order. No later save changes, reorders or drops it.
+- Each number in a kept batch counts as used for that day, and is in no other batch of the day. No two
+  of a day's batches share a reference. Every save keeps to this, and a file that doesn't is refused.
+- `find`'s search gives each day on which a number is sent or reserved, once and latest first, and no
+  other day. It has the right batch, entry, size and reference. It only takes a number as "sent before
+  batches were kept" if none of that day's batches has it.
+- Finding and listing never write, rename, remove or lock a file.
 
 **What's saved**
-- Locking, reserving, recording, abandoning and setting the next number each save before they succeed,
-  and only to the file that was read after that originator was locked. Reserving changes nothing but
-  the reserved batch.
-- Each of those saves repeats what was read, sets the next number, or reserves, records or abandons one
-  batch. None forgets a used number that was read, and each first checks that the file holds what the
-  session last read or saved.
-- Only adding an originator starts it afresh, and only after it has found no folder for that prefix.
-  It saves the file in a draft folder, and then renames that without replacing anything. Nothing else
-  writes or removes a file.
-- A file that holds what was saved reads back as the same state.
+- Reserving, recording, abandoning and setting the next number only succeed once they're saved.
+- A session locks an originator before it reads the file that it will save. Each save goes to that file,
+  and first checks that it still holds what the session last read or saved.
+- A save makes at most one of those four changes, and never forgets a used number.
+- An originator only starts afresh when it's added, and it's only added if its prefix has no folder.
+  Adding never replaces a folder. Apart from these saves and adds, nothing writes or removes a file.
+- A saved file reads back as the same state.
 
 ## Where the proofs stop
 
 They cover one session at a time, and stop at the calls to Stet's libraries: the disk, the lock, the
 clock, and the terminal's menu and questions. They don't rule out a panic, which ends the session as
-a kill would. So these are only tested:
+a kill would. They also leave out some of what the clerk types and sees. These are only tested:
 
+- Which typed answers are accepted, and which are asked for again.
+- That "Recorded", "Abandoned" and "numbers carry on from" are only printed once the change is saved.
+- That `find` searches for the number that was typed, and prints what it found.
+- That `list` shows each batch's own numbers, accounts for each used number once, and counts correctly.
 - That a saved file is what the next session finds, after kills, power cuts and failing disks.
 - That an add which is cut short leaves a whole originator or none.
 - That sessions which run at once never get the same number, or undo each other's next number.
 - That what `list` has shown survives a power cut, and that `find` and `list` work beside another
   session and never take an unreadable originator as empty.
-- That `list` accounts for each used number once, and that its counts are right.
 - That answers take under a second with 50,000 kept batches.
 - That each originator has its own path in the data folder, and which folder that is.
 - That an originator whose file is missing or can't be read stays in the menu, and doesn't hold up the
@@ -192,7 +187,7 @@ a kill would. So these are only tested:
 - Which settlement day `--day` or the clock gives.
 - That the menu lists every originator under the right name, and that keys at a terminal do what the
   screen says.
-- The wording of the heading and of every other message, and the exit codes.
+- The wording of every message, including the heading above a batch's runs, and the exit codes.
 
 ## What's checked at run time
 

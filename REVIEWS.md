@@ -40,3 +40,46 @@ README.md or NOTES.md allows each of these, so none counts as a bug. Worst first
    data folder, which works, and then rename that folder. It drops out of the menu, `list` says "None."
    for a day with sent batches, and `find` says "No originator has the prefix 12345678." Nothing is
    reissued, since adding it again ends the session with "it already exists".
+
+## 2027-01-07, of 5839af3 (the same code, where the review above didn't look)
+
+**No bug found.**
+
+### What was tried, on the built program
+- At a terminal: searching a menu of 12 originators, windows down to 1 by 1, a batch of 61 runs, `sent` at
+  the y/n question, Ctrl-Z and `fg`, signals, `tee`, and an originator added under an open menu. One
+  session of 2,001 batches, and questions that were left open for two minutes, across midnight.
+- Each open, read, stat, listing and lock failing in turn during `find`, `list`, `add` and a batch, in
+  1,452 runs. None lost a batch or took the originator as empty. Disks that can't lock or sync, limits on
+  file size and open files, and a pipe, a folder or a device in place of originator.json.
+- About 66,000 finds, with lists between them, while another clerk recorded at full speed. None said that
+  the file couldn't be read.
+- Many originators. With 5,000 small ones, or 200 of 5,000 batches each, a session took under a second.
+  With 100 of 50,000 batches each, every return to the menu took about 2 s.
+- Odd and repeated options, the years 0000 and 9999, names in other scripts, and a stalled reader.
+- Not tried: clerks with different accounts sharing a folder, a network share, and a real power cut.
+
+### More gaps that could hurt, for the owner to decide
+The documents allow the first three, and the fourth loses nothing. Worst first:
+
+6. **`--data=~/traces` gives each working folder its own counters.** Bash doesn't expand that `~`, so a
+   folder named `~` is made wherever the clerk happens to be. Add Acme and record `250`, and then run the
+   same command from another folder. The menu has no originators, and once Acme is added, `250` gets
+   123456780000001 to 123456780000250 again for the same day. README.md allows a relative `--data`, and
+   says that another data folder isn't detected. But the same slip in `$XDG_DATA_HOME` was taken as a
+   fault (08f6cdf), and is refused.
+7. **At a terminal, the same keys can pick another originator.** With 12345678 as Acme and 87654321 as
+   Acme East, `Acme` and Enter picks Acme. Once Acme has a batch left reserved, or its file is missing, it
+   picks Acme East. Then `250` and `y` record Acme East's numbers, and Acme's batch or file is never asked
+   about. The screen does name Acme East at each step.
+8. **A file can be numbered twice across midnight.** Without `--day`, record `3 as p.ach` just before
+   midnight, and pick Acme again. It says how many numbers are left for 2027-01-07. Type `3 as p.ach` just
+   after midnight, and it's accepted, for 2027-01-08. Only the date in the heading shows that the day has
+   changed since the question.
+9. **With plain lines, Ctrl-C doesn't say that the batch is still reserved.** With the output piped to
+   `tee -i`, or with `TERM=dumb`, Ctrl-C at the y/n question ends the program by the signal (130 in a
+   shell), with no message. README.md gives 1 for an unanswered batch, and doesn't mention signals. The
+   batch does stay reserved.
+
+Also seen: at a terminal, the line editor drops bytes that aren't UTF-8 as they're typed, so they get no
+hint. `café.ach` in Latin-1 is shown and kept as `caf.ach`.

@@ -129,6 +129,30 @@ test "the default folder never depends on the working folder" with scenarios {
   })
 }
 
+const tilde_refusal = CommandResult {
+  exit_code: 2,
+  stderr: "trace-numbers: --data can't start with ~, so give the folder's full path\n",
+}
+
+test "a --data that starts with ~ is refused, and nothing is made" with scenarios {
+  option = each("--data=~/traces", "--data '~/traces'", "--data '~'")
+  on_new_machine(() => {
+    write_file("/ann/.profile", "")
+    expect run_command("HOME=/ann {option}", input: "add\n12345678\nAcme\n") == tilde_refusal
+    expect io.list_names(".").is_empty() and io.list_names("/ann") == [".profile"]
+  })
+}
+
+test "data that's already in a folder named ~ is reached through ./~" with scenarios {
+  command = "--data './~/traces' --day 2027-01-07"
+  on_new_machine(() => {
+    _ = run_command(command, input: "add\n12345678\nAcme\n12345678\n250\ny\n")
+    expect run_command("--data=~/traces", input: "12345678\n1\ny\n") == tilde_refusal
+    expect runs_in(run_command(command, input: "12345678\n1\ny\n").stdout) == ["123456780000251"]
+    expect run_command("--data 'old~'", input: "add\n12345678\nAcme\n").stdout.contains("Added")
+  })
+}
+
 test "an originator that can't be saved is an error" with scenarios {
   on_new_machine(() => {
     set_disk_fault(:full)

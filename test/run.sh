@@ -97,6 +97,11 @@ for place in here there; do
   (cd "$place" && XDG_DATA_HOME='~/.local/share' "$PROGRAM" < input > out 2> err) || code=$?
   if grep -F 123456780000001 "$place/out"; then echo "$place has its own counters"; exit 1; fi
   [ "$code" = 2 ]
+
+  code=0
+  (cd "$place" && "$PROGRAM" --data=~/traces < input > out 2> err) || code=$?
+  if [ -e "$place/~" ]; then echo "$place has a folder named ~"; exit 1; fi
+  [ "$code" = 2 ]
 done
 
 # A data folder that can't be made is an error.

@@ -74,6 +74,9 @@ claim before Locked.save(saved) {
       and saved.is_setting_from(earlier, next))
 }
 
+// However the data folder was named, a ~ that no shell has expanded is never taken for a folder.
+claim before Store.open(folder) { not folder.display().starts_with("~") }
+
 // Only adding an originator starts it afresh.
 claim never uses Originator.new except [Store.add]
 

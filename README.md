@@ -36,6 +36,10 @@ asked about it first, in other words:
   or else in `~/.local/share`, and is refused if it isn't a full path. **Clerks who serve the same
   originator have to use the same folder.** They also have to run on one machine, since a lock on a
   network share may not keep out another.
+- **A relative `--data` depends on the working folder,** so the same command finds other counters when
+  it's run from somewhere else. One that starts with `~` is refused, since a shell doesn't expand the
+  `~` in `--data=~/traces`. Earlier versions took that for a folder named `~` in the working folder.
+  From there, `--data ./~/traces` reaches the data that they left.
 
 Without a terminal, each question is a line of output and each answer is a line of input:
 

@@ -1,5 +1,6 @@
 // Reads the command line, runs a clerk's session, and turns how it ended into an exit code.
 import cli
+import error
 import io
 import screen_io { Interrupted }
 import settings
@@ -109,7 +110,7 @@ Options is cli.Cli { data as "--data FOLDER", day as "--day YYYY-MM-DD" }
 // The default doesn't depend on the working folder, where a clerk could find a second set of
 // counters just by starting the program from somewhere else.
 fn data_folder(options: Options) -> Path {
-  if options.data is some(folder) { return folder.path() }
+  if options.data is some(folder) { return named_path(folder.path()) }
   if settings.path("XDG_DATA_HOME/trace-numbers") is some(folder) {
     return full_path("XDG_DATA_HOME", folder)
   }
@@ -117,6 +118,12 @@ fn data_folder(options: Options) -> Path {
   folder = settings.path("HOME/.local/share/trace-numbers")
     else fail settings.invalid("HOME", "it isn't set, so name a folder with --data")
   full_path("HOME", folder)
+}
+
+// A shell leaves the ~ of --data=~/traces alone, which would name a folder in the working folder.
+fn named_path(folder: Path) -> Path {
+  if not folder.display().starts_with("~") { return folder }
+  fail error.other("--data can't start with ~, so give the folder's full path")
 }
 
 // A relative path is refused, and not passed over, since counters may have been kept there.

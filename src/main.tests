@@ -138,8 +138,9 @@ test "a --data that starts with ~ is refused, and nothing is made" with scenario
   option = each("--data=~/traces", "--data '~/traces'", "--data '~'")
   on_new_machine(() => {
     write_file("/ann/.profile", "")
+    before = io.list_names(".")
     expect run_command("HOME=/ann {option}", input: "add\n12345678\nAcme\n") == tilde_refusal
-    expect io.list_names(".").is_empty() and io.list_names("/ann") == [".profile"]
+    expect io.list_names(".") == before and io.list_names("/ann") == [".profile"]
   })
 }
 

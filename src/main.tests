@@ -848,6 +848,29 @@ test "on a terminal, arrows or a search pick the right one of several originator
   })
 }
 
+test "on a terminal, a reserved batch is shown, and the usual keys still work" with scenarios {
+  (keys, expected) = each(
+    (
+      "Acme\r",
+      "for Acme, settling on 2027-01-07:\n  123456780000001 to 123456780000005\nType sent",
+    ),
+    ("Acme E\r", "Acme East has 9,999,999 numbers left"),
+    ("reserve\r", "First Reserve Bank of Ohio has 9,999,999 numbers left"),
+  )
+  with_acme(() => {
+    _ = run_session("add\n87654321\nAcme East\nadd\n11111111\nFirst Reserve Bank of Ohio\n")
+    expect run_session("12345678\n5\n").exit_code == 1
+    expect run_session("quit\n").stdout.starts_with(
+      "Originator:\n  11111111  First Reserve Bank of Ohio\n  12345678  Acme (batch reserved)\n"
+    )
+
+    session = start_on_terminal()
+    expect screen(session).contains("12345678  Acme (batch reserved)")
+    expect screen(session).count("reserved") == 1
+    press(session, keys, expected)
+  })
+}
+
 test "on a terminal, Esc, Ctrl-C or Ctrl-D before a size ends the session quietly" with scenarios {
   keys = each("\u{1b}", "\u{3}", "\u{4}", "\r12\u{3}", "\r\u{4}")
   with_acme(() => {

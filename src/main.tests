@@ -871,6 +871,52 @@ test "on a terminal, a reserved batch is shown, and the usual keys still work" w
   })
 }
 
+// Names and searches are made of the same few words, so that several lines often match.
+table Word | text: Str {
+  acme     | "Acme"
+  east     | "East"
+  reserve  | "reserve"
+  batch    | "batch"
+  bracket  | "("
+  letter   | "d"
+  digit    | "1"
+}
+
+type Phrase = List<Word> where 1 <= it.size <= 2
+data Member { name: Phrase, is_reserved: Bool }
+type Members = List<Member> where 1 <= it.size <= 4
+
+fn spell(phrase: Phrase) -> Text { phrase.map(word => word.text).join(" ") }
+
+// The menu's line once a search has been entered. It has the pick, or says that nothing matches.
+fn picked_by(search: Str) -> Text {
+  session = start_on_terminal()
+  press(session, "{search}\r", "Originator: ")
+  scenarios.wait(1s)
+  shown = screen(session)
+  session.signal(:kill)
+  expect session.wait_for_exit(5s) is not none
+
+  // Only the first word is kept, since that tells the lines apart however they're marked.
+  between(shown, "Originator: ", " ")
+}
+
+test "a search picks the same line, whichever batches are reserved" (
+  members: Members,
+  search: Phrase,
+) with scenarios {
+  on_new_machine(() => {
+    for at, member in members { _ = run_session("add\n1000000{at}\n{spell(member.name)}\n") }
+    usual = picked_by(spell(search))
+
+    for at, member in members {
+      if member.is_reserved { expect run_session("1000000{at}\n5\n").exit_code == 1 }
+    }
+
+    expect picked_by(spell(search)) == usual
+  })
+}
+
 test "on a terminal, Esc, Ctrl-C or Ctrl-D before a size ends the session quietly" with scenarios {
   keys = each("\u{1b}", "\u{3}", "\u{4}", "\r12\u{3}", "\r\u{4}")
   with_acme(() => {

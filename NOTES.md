@@ -27,6 +27,7 @@ None.
 14. Once the program says that the next number is set, the setting isn't lost, even after a kill or a
     power cut.
 15. Setting the next number uses up no numbers on any day, and changes nothing for any other originator.
+16. A reserved batch never changes which line a search of the menu picks.
 
 ## Other rules
 - The sequence runs from 0000001 to 9999999, so an originator has 9,999,999 numbers a day. Its one
@@ -73,6 +74,9 @@ None.
 - `sent` and `abandon` count only as whole words, in either case, with any spaces around them. Any
   other answer about an earlier batch gets "Type sent or abandon." Neither word settles a batch that
   was just reserved.
+- At a terminal, each originator that has a reserved batch gets a line above the menu, such as
+  "Note: 12345678  Acme (batch reserved)". If they don't all fit, the first are in the scrollback.
+  Without a terminal, the mark is on the originator's own line.
 - Esc at the menu, Ctrl-C, Ctrl-D and the end of the input all end the session.
 - An originator whose file or folder can't be read is marked in the menu. Picking it ends the session
   with the reason, and the others work as usual. `find`, `list` and `next` say that it can't be read,

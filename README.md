@@ -41,6 +41,10 @@ asked about it first, in other words:
   `~` in `--data=~/traces`. Earlier versions took that for a folder named `~` in the working folder.
   From there, `--data ./~/traces` reaches the data that they left.
 
+At a terminal, typing searches the menu's lines. An originator that has a reserved batch is named in a
+note above the menu, so the same keys still pick it. One whose file can't be read has no known name, so
+only its prefix is sure to find it.
+
 Without a terminal, each question is a line of output and each answer is a line of input:
 
     printf '%s\n' add 12345678 'Acme Payroll' 12345678 250 y quit | tmp/trace-numbers --data tmp/demo

@@ -10,10 +10,15 @@ import extra/prompt
 
 const utf8_hint = "That isn't UTF-8 text."
 
-// One line of a menu. The clerk can pick it by typing its key.
-pub data Choice { key: Text, label: Text }
+// One line of a menu. The clerk can pick it by typing its key or, on a terminal, by searching its
+// key and label. A mark is for what comes and goes, and is shown but never searched.
+pub data Choice { key: Text, label: Text, mark: Text? = none }
 
 fn Choice.line(self) -> Text { "{@key.pad_end(8)}  {@label}" }
+
+fn Choice.marked_line(self) -> Text {
+  if @mark is some(mark) { "{@line()} ({mark})" } else { @line() }
+}
 
 // Fails if the line can't be written, so that nobody is asked about numbers that weren't shown.
 pub fn tell(line: Str) { io.write_stdout("{line}\n") }
@@ -97,7 +102,13 @@ fn select(title: Str, choices: [Choice]) -> Size {
     last prompt.Menu.select returned some(index) and index == result
   }
 
-  var menu = prompt.Menu.new("{title}:", choices.map(choice => choice.line()))
+  // A menu searches the whole of each line, so the marks go above it.
+  var notes = ""
+  for choice in choices {
+    if choice.mark is not none { notes += "Note: {choice.marked_line()}\n" }
+  }
+
+  var menu = prompt.Menu.new("{notes}{title}:", choices.map(choice => choice.line()))
   menu.select() else fail Interrupted {}
 }
 
@@ -124,7 +135,7 @@ fn read_choice(title: Str, choices: [Choice]) -> Size {
   }
 
   tell("{title}:")
-  for choice in choices { tell("  {choice.line()}") }
+  for choice in choices { tell("  {choice.marked_line()}") }
   loop {
     answer = read_answer("Your choice:")
     if choices.find_where(choice => choice.key.equals_no_case_ascii(answer)) is some(index) {

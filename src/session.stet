@@ -50,17 +50,22 @@ fn originator_choices(data: Store, prefixes: [Prefix]) -> List<Choice> {
   claim result.size == prefixes.size and every at, choice in result { choice.key == prefixes[at] }
 
   var choices = List<Choice>()
-  for prefix in prefixes {
-    choices.push(Choice { key: prefix, label: describe(data, prefix) })
-  }
-
+  for prefix in prefixes { choices.push(choice_for(data, prefix)) }
   choices
 }
 
 // One originator's bad file doesn't hold up the others. Picking it says what's wrong.
-fn describe(data: Store, prefix: Prefix) -> Text {
-  originator = (data.load(prefix).originator) catch _ { return "(its file can't be read)" }
-  if originator.reserved is none { originator.name } else { "{originator.name} (batch reserved)" }
+fn choice_for(data: Store, prefix: Prefix) -> Choice {
+  // What's searched is just the prefix and the name, whatever else is saved.
+  claim result.key == prefix
+  claim every Store.load(_, _) returned loaded { result.label == loaded.originator.name }
+
+  originator = (data.load(prefix).originator) catch _ {
+    return Choice { key: prefix, label: "(its file can't be read)" }
+  }
+
+  mark: Text? = if originator.reserved is none { none } else { "batch reserved" }
+  Choice { key: prefix, label: originator.name, mark }
 }
 
 fn add_originator(data: Store) {

@@ -223,14 +223,49 @@ test "a size that isn't a count is asked for again" with scenarios {
   })
 }
 
+const size_question = "Batch size, like 250 or 250 as payroll.ach (blank to go back):\n"
+
 test "a bad size or reference gets its own hint, and the question again" with scenarios {
   with_acme(() => {
     typed = "12345678\n250 payroll.ach\n1 000\n0 as x\n250 as\n2  AS  same as before\n"
-    question = "Batch size, like 250 or 250 as payroll.ach (blank to go back):\n"
-    expected = "{question}A batch size is a whole number from 1 to 9999999.\n".repeat(3)
-      + "{question}A reference can't be blank or have control characters.\n"
-      + "{question}Reserved 2 numbers for Acme, settling on 2027-01-07, as same as before:\n"
+    expected = "{size_question}A batch size is a whole number from 1 to 9999999.\n".repeat(3)
+      + "{size_question}A reference can't be blank or have control characters.\n"
+      + "{size_question}Reserved 2 numbers for Acme, settling on 2027-01-07, as same as before:\n"
     expect run_session(typed).stdout.contains(expected)
+  })
+}
+
+fn prefix_refusal(digits: Str) -> Text {
+  "Refused: {digits} looks like a routing prefix. None were issued."
+}
+
+test "a script that's out of step doesn't have a prefix recorded as a size" with scenarios {
+  with_acme(() => {
+    _ = run_session("add\n01100001\nBolt\n")
+    result = run_session("12345678\n250 as \ny\n01100001\n100\ny\nquit\n")
+    expected = "A reference can't be blank or have control characters.\n{size_question}"
+      + "A batch size is a whole number from 1 to 9999999.\n{size_question}"
+      + "{prefix_refusal("01100001")}\nOriginator:\n"
+    expect result.stdout.contains(expected) and result.exit_code == 0
+    expect listed() == "Batches settling on 2027-01-07:\nNone."
+    expect send(1) == ["123456780000001"]
+  })
+}
+
+// What Acme's clerk is told about this request, up to the menu. Any batch is abandoned.
+fn reply_to(typed: Str, day: Int = 7) -> Text {
+  between(run_session("12345678\n{typed}\nn\n", day).stdout, size_question, "\nOriginator:")
+}
+
+test "only a size of eight digits that starts with 0 is refused as a prefix" with scenarios {
+  with_acme(() => {
+    expect reply_to("00000250 as p.ach") == prefix_refusal("00000250")
+    expect reply_to("00000000") == prefix_refusal("00000000")
+    expect reply_to("87654321")
+      == "Refused: that's more than the 9,999,999 numbers left for 2027-01-07. None were issued."
+    for size in ["0000250", "000000250"] {
+      expect runs_in(reply_to(size)) == ["123456780000001 to 123456780000250"]
+    }
   })
 }
 

@@ -24,6 +24,13 @@ claim before Locked.reserve(_, batch) {
   last clerk.ask returned typed and request.asks_for(typed, batch.size, batch.reference)
 }
 
+// No routing prefix is ever taken as a batch size, whatever its digits are.
+claim before issuing.settle(_, _) inside issuing.serve {
+  if Locked.reserve returned _ {
+    last clerk.ask returned typed and not trace_number.is_prefix(request.first_word(typed))
+  }
+}
+
 // Only the picked originator's numbers are issued, and only once their reservation has been saved.
 claim before issuing.show(shown, _) { session.is_picked(shown.prefix) }
 

@@ -11,6 +11,8 @@ pub table Mistake | hint: Str {
   bad_reference   | "A reference can't be blank or have control characters."
 }
 
+pub spec fn first_word(typed: Str) -> Str { cut_word(typed).0 }
+
 // The size is the first word, and a reference is all that follows the word "as".
 pub spec fn asks_for(typed: Str, size: Int, reference: Reference?) -> Bool {
   (digits, rest) = cut_word(typed)

@@ -28,6 +28,7 @@ None.
     power cut.
 15. Setting the next number uses up no numbers on any day, and changes nothing for any other originator.
 16. A reserved batch never changes which line a search of the menu picks.
+17. No routing prefix is ever taken as a batch size.
 
 ## Other rules
 - The sequence runs from 0000001 to 9999999, so an originator has 9,999,999 numbers a day. Its one
@@ -57,6 +58,9 @@ None.
   blank or have control characters.
 - A batch size is typed as plain digits. A bad answer to any question is asked for again, and Enter
   alone neither records nor abandons a batch.
+- A size of exactly eight digits that starts with 0 is refused as a routing prefix, whatever words follow
+  it, and the clerk is back at the menu. That comes before any hint about those words, unless the line
+  isn't UTF-8. Any other size may have leading zeros.
 - A size may be followed by the word `as`, in any case and with any spaces around it, and a reference,
   which is the rest of the line. Like a name, that can't be blank or have control characters. If both
   the size and the reference are bad, the hint is about the size.

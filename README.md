@@ -51,7 +51,8 @@ Without a terminal, each question is a line of output and each answer is a line 
 
 A script that does real work has to read the questions. If an earlier batch is still reserved, its
 size and its `y` or `n` are rejected, and it gets no new numbers. The ones that it's shown are the
-earlier batch's, under "Still reserved".
+earlier batch's, under "Still reserved". In case a script gets out of step, a size like 01100001, of
+eight digits that start with 0, is refused as a routing prefix. Any other prefix is too large a size.
 
 The exit code is 1 after an error or if the session ends with its batch unanswered, 2 for a bad
 option or setting, and otherwise 0, even if a batch was refused or an originator was in use.
@@ -132,6 +133,7 @@ reference can be used again.
 **From the clerk's answers to the printed numbers**
 - A batch belongs to the originator that was picked, and has the size and any reference that were
   typed.
+- No routing prefix is taken as a batch size: a size of exactly eight digits never gets any numbers.
 - A batch is saved as reserved, and then all of its runs are printed, before the clerk is asked whether
   it was sent.
 - Every number in those runs is fifteen digits: that originator's prefix, and then the sequence number.

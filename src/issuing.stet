@@ -6,7 +6,7 @@ import zone { Zone }
 import ./clerk { tell }
 import ./originator { AlreadySent, Batch, Name, Originator, TooLarge }
 import ./pool { Run }
-import ./request { Request }
+import ./request { LooksLikePrefix, Mistake, Request }
 import ./store { InUse, Locked, Reservation, Store }
 import ./trace_number { Prefix, run_text }
 import ./wording { as_reference, in_use, numbers, ordinal }
@@ -49,6 +49,7 @@ fn issue_batch(take locked: Locked, calendar: Calendar) {
   // A size that was typed ends in a settled batch, unless it's refused or something fails.
   claim if succeeds {
     (last clerk.ask returned "")
+      or request.parse failed LooksLikePrefix
       or Locked.reserve failed TooLarge
       or Locked.reserve failed AlreadySent
       or settle returned _
@@ -56,7 +57,11 @@ fn issue_batch(take locked: Locked, calendar: Calendar) {
 
   day = calendar.day()
   tell("{locked.originator.name} has {numbers(locked.originator.left_on(day))} left for {day}.")
-  Request { size, reference } = ask_for_request() else return
+  asked = ask_for_request() catch LooksLikePrefix { prefix } {
+    return refuse("{prefix} looks like a routing prefix")
+  }
+
+  Request { size, reference } = asked else return
 
   // The question may have been open since yesterday, so the day is read again.
   batch = Batch { day: calendar.day(), size, reference }
@@ -67,18 +72,20 @@ fn issue_batch(take locked: Locked, calendar: Calendar) {
       else => fail e
     }
 
-    return tell("Refused: {reason}. None were issued.")
+    return refuse(reason)
   }
 
   settle(reservation, :just_reserved)
 }
+
+fn refuse(reason: Str) { tell("Refused: {reason}. None were issued.") }
 
 // Returns none if the clerk gives a blank answer.
 fn ask_for_request() -> Request? {
   loop {
     typed = clerk.ask("Batch size, like 250 or 250 as payroll.ach (blank to go back):")
     if typed.is_empty() { return none }
-    return request.parse(typed) catch mistake {
+    return request.parse(typed) catch Mistake(mistake) {
       tell(mistake.hint)
       continue
     }

@@ -161,6 +161,7 @@ pub fn Originator.reserve(edit self, batch: Batch) {
   proved require @reserved is none
   claim (fails AlreadySent) == (old self).has_sent(batch)
   claim fails == ((old self).has_sent(batch) or batch.size > (old self).left_on(batch.day))
+  claim if batch.size > 9_999_999 { fails }
   claim if fails { identical(self, old self) }
   claim if succeeds { @is_reservation_of(old self, batch) }
 

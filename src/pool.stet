@@ -79,9 +79,18 @@ pub fn Pool.full() -> Pool {
 }
 
 pub fn Pool.size(self) -> Int {
-  claim result == total(@runs)
+  claim result == total(@runs) and result <= 9_999_999
 
+  proof total_is_at_most_last(@runs)
   size_of(@runs)
+}
+
+// Runs that are in order and apart hold no more numbers than the one that they end at.
+proof fn total_is_at_most_last(runs: [Run]) {
+  require every i in 1..runs.size { runs[i - 1].last < runs[i].first }
+  claim total(runs) <= (runs.last()?.last else 0)
+
+  if runs.size > 0 { total_is_at_most_last(runs[..runs.size - 1]) }
 }
 
 // Removes and returns the first `size` numbers that a counter meets, starting at `counter` and

@@ -3,6 +3,7 @@
 import unicode
 import ./originator { Reference }
 import ./pool { BatchSize }
+import ./trace_number { Prefix, is_prefix }
 
 pub data Request { size: BatchSize, reference: Reference? }
 
@@ -10,6 +11,9 @@ pub table Mistake | hint: Str {
   bad_size        | "A batch size is a whole number from 1 to 9999999."
   bad_reference   | "A reference can't be blank or have control characters."
 }
+
+// The answer may have been meant for the menu, so it isn't asked for again.
+pub data LooksLikePrefix { prefix: Prefix }
 
 pub spec fn first_word(typed: Str) -> Str { cut_word(typed).0 }
 
@@ -27,8 +31,15 @@ pub spec fn asks_for(typed: Str, size: Int, reference: Reference?) -> Bool {
 // Takes an answer with no spaces around it.
 pub fn parse(typed: Str) -> Request {
   claim if succeeds { asks_for(typed, result.size, result.reference) }
+  claim (fails LooksLikePrefix) == (is_prefix(first_word(typed)) and typed.starts_with("0"))
+  claim if succeeds and is_prefix(first_word(typed)) { result.size > 9_999_999 }
 
+  // Any other prefix is more than a day's numbers, so it's refused as too large.
   (digits, rest) = cut_word(typed)
+  if Prefix.of(digits) is some(prefix) and prefix.starts_with("0") {
+    fail LooksLikePrefix { prefix }
+  }
+
   size = parse_size(digits) else fail Mistake.bad_size
   if rest.is_empty() { return Request { size, reference: none } }
 

@@ -17,3 +17,17 @@ test "any other mistake is about the size" {
   typed = each("250 x", "1 000", "0 as x", "0 as", "as x", "250as x", "250 asx", "+1 as x", "1,000")
   expect parse(typed) fails Mistake.bad_size
 }
+
+type SevenDigits = Int where 0 <= it <= 9_999_999
+
+test "a prefix that starts with 0 isn't a size, whatever follows it" (ending: SevenDigits) {
+  prefix = Prefix("0{ending.zero_pad(7)}")
+  rest = each("", " as p.ach", " as", " as a\tb", " x", "\u{a0}1")
+  expect parse("{prefix}{rest}") fails LooksLikePrefix { prefix }
+}
+
+test "a word that's nearly a prefix is a bad size" {
+  expect parse(
+    each("0110000x", "01100001x", "0110 0001", "0000000", "000000000")
+  ) fails Mistake.bad_size
+}

@@ -294,7 +294,7 @@ pub fn Locked.reserve(take self, batch: Batch) -> Reservation {
     saved.file == old @file and saved.originator.is_reservation_of(old @originator, batch)
   }
 
-  claim if succeeds { is_saved(result.locked) }
+  claim if succeeds { is_saved(result.locked) and batch.size <= 9_999_999 }
   claim if (old @originator).has_sent(batch) {
     fails AlreadySent and Locked.save never called
   } else if batch.size > (old @originator).left_on(batch.day) {

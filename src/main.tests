@@ -297,6 +297,57 @@ test "a reference that was sent that day is refused, and no other is" with scena
   })
 }
 
+fn repeat_refusal(reference: Str, batch: Int) -> Text {
+  "Refused: {reference} is already batch {batch} of 2027-01-07. None were issued."
+}
+
+test "a reference is refused however its accents and invisible characters are typed"
+    with scenarios {
+  with_acme(() => {
+    _ = run_session("12345678\n3 as caf\u{e9}.ach\ny\n")
+    for same in ["cafe\u{301}.ach", "caf\u{e9}.ach\u{200b}", "\u{feff}cafe\u{200b}\u{301}.ach"] {
+      expect reply_to("3 as {same}") == repeat_refusal(same, 1)
+    }
+
+    for other in ["cafe.ach", "Caf\u{e9}.ach"] {
+      expect runs_in(reply_to("3 as {other}")) == ["123456780000004 to 123456780000006"]
+    }
+
+    _ = run_session("12345678\n3 as cafe\u{301}.ach\ny\n", day: 8)
+    expect listed(day: 8).contains("  Batch 1: 3 numbers, as cafe\u{301}.ach\n")
+  })
+}
+
+// As an earlier version saved it, when references had to be exactly the same to match.
+const state_with_matches = `{"prefix":"12345678","name":"Acme","counter":3,`
+  + `"reserved":{"day":"2027-01-07","size":1,"reference":`
+  + "\"caf\u{e9}.ach\u{200b}\"},"
+  + `"unused":{"2027-01-07":{"runs":[{"first":3,"last":9999999}]}},`
+  + `"kept":{"2027-01-07":[{"runs":[{"first":1,"last":1}],"reference":`
+  + "\"caf\u{e9}.ach\"},"
+  + `{"runs":[{"first":2,"last":2}],"reference":`
+  + "\"cafe\u{301}.ach\"}]}}"
+
+test "an earlier version's matching references are kept, and the first is named" with scenarios {
+  expected = """
+    Batches settling on 2027-01-07:
+    12345678 Acme: 3 numbers sent
+      Batch 1: 1 number, as caf\u{e9}.ach
+        123456780000001
+      Batch 2: 1 number, as cafe\u{301}.ach
+        123456780000002
+      Batch 3: 1 number, as caf\u{e9}.ach\u{200b}
+        123456780000003
+    """
+  on_new_machine(() => {
+    write_file(acme_file, state_with_matches)
+    expect record_reserved() == ["123456780000003"]
+    expect listed() == expected
+    expect reply_to("1 as cafe\u{301}.ach") == repeat_refusal("cafe\u{301}.ach", 1)
+    expect send(1) == ["123456780000004"]
+  })
+}
+
 test "whatever fails while clerks work at once, a reference is only sent once" with scenarios {
   input = "12345678\n2 as payroll.ach\ny\n"
   with_acme(() => {

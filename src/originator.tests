@@ -81,6 +81,57 @@ test "a reference is refused on the day that it was sent, whatever the size" {
   expect sender.send(8, 1, "a.ach") == [(4, 4)]
 }
 
+// Each row is a different letter, with two ways to type it.
+table Letter | whole: Str | apart: Str {
+  small_e    | "e"        | "e"
+  capital_e  | "E"        | "E"
+  cyrillic_e | "\u{435}"  | "\u{435}"
+  wide_e     | "\u{ff45}" | "\u{ff45}"
+  space      | " "        | " "
+  acute      | "\u{e9}"   | "e\u{301}"
+  two_marks  | "\u{1ec7}" | "e\u{302}\u{323}"
+  angstrom   | "\u{c5}"   | "\u{212b}"
+  hangul     | "\u{ac00}" | "\u{1100}\u{1161}"
+}
+
+table Invisible | text: Str {
+  nothing       | ""
+  zero_width    | "\u{200b}"
+  soft_hyphen   | "\u{ad}"
+  joiner        | "\u{34f}"
+  filler        | "\u{3164}"
+  variation     | "\u{fe0f}"
+  tag           | "\u{e0041}"
+}
+
+type Letters = List<Letter> where it.size <= 2
+data Spelling { letters: Letters, is_apart: Bool, invisible: Invisible }
+type Spellings = List<Spelling> where it.size <= 12
+
+// The invisible character follows every other, even between a letter and its accent.
+fn Spelling.reference(self) -> Reference {
+  parts = @letters.map(letter => if @is_apart { letter.apart } else { letter.whole })
+  Reference("{parts.join("")}.ach".char_list().map(char => "{char}{@invisible.text}").join(""))
+}
+
+test "a reference is refused just when its letters were sent, however they're typed" (
+  spellings: Spellings,
+) {
+  var sender = acme(), sent = List<Spelling>()
+  for spelling in spellings {
+    reference = spelling.reference()
+    if sent.find_where(earlier => earlier.letters == spelling.letters) is some(index) {
+      expect sender.send(7, 1, reference) fails AlreadySent { reference, index }
+    } else {
+      _ = sender.send(7, 1, reference)
+      sent.push(spelling)
+    }
+  }
+
+  expect sender.batches_on(january(7)).map(batch => batch.reference)
+    == sent.map(spelling => some(spelling.reference()))
+}
+
 test "batches count on from a number that's set, and skip what their day has used" {
   var sender = acme()
   sender.set_next(500)

@@ -23,12 +23,13 @@ None.
     whatever happens later, even a kill or a power cut. An abandoned batch leaves nothing.
 12. Finding and listing change nothing that's saved, and never take an originator whose file is
     missing or unreadable as empty.
-13. No two sent batches of one originator and settlement day share a reference.
+13. No two sent batches of one originator and settlement day have exactly the same reference.
 14. Once the program says that the next number is set, the setting isn't lost, even after a kill or a
     power cut.
 15. Setting the next number uses up no numbers on any day, and changes nothing for any other originator.
 16. A reserved batch never changes which line a search of the menu picks.
 17. No routing prefix is ever taken as a batch size.
+18. No batch is reserved with a reference that matches a sent one of that originator and day.
 
 ## Other rules
 - The sequence runs from 0000001 to 9999999, so an originator has 9,999,999 numbers a day. Its one
@@ -64,8 +65,11 @@ None.
 - A size may be followed by the word `as`, in any case and with any spaces around it, and a reference,
   which is the rest of the line. Like a name, that can't be blank or have control characters. If both
   the size and the reference are bad, the hint is about the size.
-- A reference that a sent batch of that originator and day already has is refused, before the size is
-  compared with what's left. References only match exactly, so case and inner spaces count.
+- A reference that matches a sent one of that originator and day is refused, before the size is compared
+  with what's left. The refusal has the reference as it was just typed, and the earliest batch that
+  matches. A space that's between the name and an invisible character is an inner one, so it counts.
+- Batches that an earlier version sent or reserved may have references that match. They stay as they
+  are, and a reserved one can still be recorded.
 - Kept batches are numbered from 1 for each originator and day, in the order recorded. Entries count
   from 1 in the order issued, across a batch's runs. Both are printed with commas, as in "batch 1,002".
 - Numbers that were recorded before batches were kept count as sent, and belong to no batch.

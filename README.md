@@ -18,8 +18,11 @@ numbers and shows them. Answer `y` once the file is sent, or `n` to abandon the 
     Record this batch as sent? (n abandons it) [y/n] y
     Recorded 250 numbers as sent.
 
-The reference after `as` is optional. One that a sent batch of that originator and settlement day
-already has is refused, so that a file isn't numbered twice.
+The reference after `as` is optional, and is kept and shown as typed. One that matches a sent batch's,
+for that originator and settlement day, is refused, so that a file isn't numbered twice. Two match if
+they're equal once invisible characters (Unicode's default-ignorable ones) are dropped and both are put
+in the normal form NFC. So it makes no difference whether é is one character or two, but case, accents
+and inner spaces count. Other look-alikes, such as a Cyrillic а for a Latin a, aren't caught.
 
 A batch that wraps or skips used numbers is shown as several runs, one to a line. If the program
 stops before you answer, the batch stays reserved, and the next clerk to pick that originator is
@@ -145,9 +148,9 @@ reference can be used again.
   originator and day.
 - It counts up from the originator's next number, wraps from 9999999 to 0000001, and skips only the
   numbers that were recorded for that day.
-- Once a size is accepted, the batch is refused if a sent batch of that originator and day has its
-  reference, or else if it's larger than what's left. A refusal reserves nothing. Any other batch is
-  reserved, unless the save fails.
+- Once a size is accepted, the batch is refused if its reference matches a sent one of that originator
+  and day, or else if it's larger than what's left. A refusal reserves nothing. Any other batch is
+  reserved, unless the save fails. Which references match is only tested.
 - Recording it uses up all of its numbers and no others, and the next number is the one after its last.
   Abandoning it puts everything back as it was. Either way, a next number that was set meanwhile holds.
 
@@ -160,7 +163,8 @@ reference can be used again.
 - Recording a batch keeps it as its day's latest, with its reference and the runs that were shown, in
   the same order. No later save changes, reorders or drops it.
 - Each number in a kept batch counts as used for that day, and is in no other batch of the day. No two
-  of a day's batches share a reference. Every save keeps to this, and a file that doesn't is refused.
+  of a day's batches have exactly the same reference. Every save keeps to this, and a file that doesn't
+  is refused.
 - `find`'s search gives each day on which a number is sent or reserved, once and latest first, and no
   other day. It has the right batch, entry, size and reference. It only takes a number as "sent before
   batches were kept" if none of that day's batches has it.
@@ -182,6 +186,7 @@ clock, and the terminal's menu and questions. They don't rule out a panic, which
 a kill would. They also leave out some of what the clerk types and sees. These are only tested:
 
 - Which typed answers are accepted, and which are asked for again.
+- Which references match, and that a refusal names the earliest batch that does.
 - That "Recorded", "Abandoned" and "numbers carry on from" are only printed once the change is saved.
 - That `find` searches for the number that was typed, and prints what it found.
 - That `list` shows each batch's own numbers, accounts for each used number once, and counts correctly.

@@ -1,4 +1,5 @@
 // The batches that an originator has recorded for one settlement day, in the order recorded.
+import unicode
 import ./originator { Reference }
 import ./pool { Run, Sequence, times_in }
 
@@ -59,10 +60,30 @@ pub fn has_repeated_reference(batches: [SentBatch]) -> Bool {
   Set.of(references).size < references.size
 }
 
-// Returns the index of the batch that has this reference.
-pub fn find_reference(batches: [SentBatch], reference: Reference) -> Size? {
-  claim (result is none) == batches.all(sent => sent.reference != reference)
-  claim if result is some(at) { at < batches.size and batches[at].reference == reference }
+// Two references match if they have the same key. Invisible characters are dropped first, since one
+// may be keeping a letter and its accent apart.
+fn match_key(reference: Str) -> Text {
+  var visible = ""
+  for char in reference.chars {
+    if not unicode.is_default_ignorable(char) { visible.push_char(char) }
+  }
 
-  batches.find_where(sent => sent.reference == reference)
+  unicode.nfc(visible)
+}
+
+pub spec fn SentBatch.matches(self, reference: Str) -> Bool {
+  @reference is some(own) and match_key(own) == match_key(reference)
+}
+
+// Returns the index of the earliest batch whose reference matches this one.
+pub fn find_match(batches: [SentBatch], reference: Reference) -> Size? {
+  claim (result is none) == batches.all(sent => not sent.matches(reference))
+  claim if result is some(at) {
+    at < batches.size
+      and batches[at].matches(reference)
+      and batches[..at].all(sent => not sent.matches(reference))
+  }
+
+  key = match_key(reference)
+  batches.find_where(sent => sent.reference is some(own) and match_key(own) == key)
 }

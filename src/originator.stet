@@ -19,7 +19,7 @@ pub data Batch { day: Date, size: BatchSize, reference: Reference? = none }
 
 pub data TooLarge { left: Int }
 
-// The day's batch at this index already has the reference.
+// The day's batch at this index is the earliest whose reference matches this one.
 pub data AlreadySent { reference: Reference, index: Size }
 
 // Reserving a batch doesn't move the counter or change a pool. Only recording it does, so its
@@ -66,8 +66,9 @@ pub spec fn Originator.remembers(self, earlier: Originator) -> Bool {
 // Each kept number is used, and is in just one batch of its day. A reference is too, and won't be
 // repeated by recording the reserved batch. This isn't a claim on the type, since the JSON reader
 // would take too long to test it as it's written. Store.load asks `contradiction` instead.
+// References are compared exactly here, since earlier versions saved some that match.
 pub spec fn Originator.is_consistent(self) -> Bool {
-  (if @reserved is some(batch) { not @has_sent(batch) }) and every day: Date {
+  (if @reserved is some(batch) { not @has_exact_reference(batch) }) and every day: Date {
     shares_no_number(@batches_on(day), @pool_on(day).runs) and shares_no_reference(@batches_on(day))
   }
 }
@@ -86,7 +87,7 @@ pub fn Originator.contradiction(self) -> Text? {
 
   if @reserved is some(batch)
       and batch.reference is some(reference)
-      and history.find_reference(@batches_on(batch.day), reference) is not none {
+      and @batches_on(batch.day).any(sent => sent.reference == reference) {
     return "the reserved batch has a reference that's already been sent"
   }
 
@@ -144,15 +145,21 @@ pub fn Originator.batches_on(self, day: Date) -> [SentBatch] {
   if @kept.get(day) is some(batches) { batches } else { [] }
 }
 
-// Whether a sent batch of the same day has this one's reference.
-pub spec fn Originator.has_sent(self, batch: Batch) -> Bool {
+// Whether a sent batch of the same day has this one's reference, byte for byte.
+spec fn Originator.has_exact_reference(self, batch: Batch) -> Bool {
   batch.reference is not none
     and @batches_on(batch.day).any(sent => sent.reference == batch.reference)
 }
 
-// The batch is reserved, and everything else is as it was.
+// Whether a sent batch of the same day has a reference that matches this one's.
+pub spec fn Originator.has_sent(self, batch: Batch) -> Bool {
+  batch.reference is some(reference) and @batches_on(batch.day).any(sent => sent.matches(reference))
+}
+
+// The batch is reserved, its reference matches no sent one, and everything else is as it was.
 pub spec fn Originator.is_reservation_of(self, earlier: Originator, batch: Batch) -> Bool {
   earlier.reserved is none
+    and not earlier.has_sent(batch)
     and @reserved == batch
     and identical(earlier, Originator { ..self, reserved: none })
 }
@@ -166,7 +173,7 @@ pub fn Originator.reserve(edit self, batch: Batch) {
   claim if succeeds { @is_reservation_of(old self, batch) }
 
   if batch.reference is some(reference)
-      and history.find_reference(@batches_on(batch.day), reference) is some(index) {
+      and history.find_match(@batches_on(batch.day), reference) is some(index) {
     fail AlreadySent { reference, index }
   }
 

@@ -81,6 +81,14 @@ test "a reference is refused on the day that it was sent, whatever the size" {
   expect sender.send(8, 1, "a.ach") == [(4, 4)]
 }
 
+test "a reference that's all invisible matches another, but not a batch that has none" {
+  var sender = acme()
+  _ = sender.send(7, 1)
+  _ = sender.send(7, 1, "\u{ad}")
+  expect sender.send(7, 1, "\u{3164}") fails AlreadySent { reference: "\u{3164}", index: 1 }
+  expect sender.send(7, 1) == [(3, 3)]
+}
+
 // Each row is a different letter, with two ways to type it.
 table Letter | whole: Str | apart: Str {
   small_e    | "e"        | "e"

@@ -45,6 +45,9 @@ expect_line() {
 keep_batches 1
 session 12345678 '1 as 50000.ach'
 expect_line 'Refused: 50000.ach is already batch 50,000 of 2027-01-07. None were issued.'
+pasted=$(printf '50000.ach\342\200\213')  # That's a zero-width space.
+session 12345678 "1 as $pasted"
+expect_line "Refused: $pasted is already batch 50,000 of 2027-01-07. None were issued."
 session 12345678 '5 as new.ach' y
 session find 123456780050003
 expect_line '  2027-01-07: entry 3 of 5 in batch 50,001, as new.ach'

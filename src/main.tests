@@ -847,6 +847,29 @@ fn replace_by_link(path: Path, target: Path) {
   file_details.make_symlink(target, path)
 }
 
+test "an originator whose link leads nowhere can't be read until it's mended" with scenarios {
+  with_acme(() => {
+    _ = send(5)
+    io.rename(acme_folder, "data/acme")
+    file_details.make_symlink("acme", acme_folder)
+    io.rename("data/acme", "data/acme2")
+
+    expect listed() == "Batches settling on 2027-01-07:\n{acme_unreadable}"
+    expect found_for(["123456780000001"]) == [acme_unreadable]
+    expect set_next("123456780000100") == acme_unreadable
+
+    result = run_session("add\n12345678\nAcme\n12345678\n1\ny\n")
+    expect result.stdout.contains(
+      "{already_added}Originator:\n  12345678  (its file can't be read)\n"
+    )
+    expect result.exit_code == 1 and result.stderr.contains("no such file or folder")
+    expect io.list_names("data") == ["12345678", "acme2"]
+
+    io.rename("data/acme2", "data/acme")
+    expect send(1) == ["123456780000006"]
+  })
+}
+
 test "a session never saves over a file that it hasn't seen" with scenarios {
   (typed, question, reply) = each(
     ("12345678\n", "Batch size", "3\ny\n"),

@@ -870,6 +870,41 @@ test "an originator whose link leads nowhere can't be read until it's mended" wi
   })
 }
 
+// The ways that a link in the data folder can lead nowhere.
+table DeadEnd  | target: Path {
+  gone         | "gone"
+  gone_parent  | "gone/acme"
+  full_path    | "/here/data/gone"
+  outside      | "../gone"
+  below_a_file | "notes.txt/acme"
+  other_link   | "broken"
+  itself       | "12345678"
+}
+
+test "however a link leads nowhere, the answers are those for a missing file" with scenarios {
+  dead_end = each(DeadEnd.all)
+  typed = each(
+    "list\n\n",
+    "find\n123456780000001\n\n",
+    "next\n123456780000100\n",
+    "add\n12345678\nAcme\n",
+    "12345678\n1\ny\n",
+  )
+  with_acme(() => {
+    write_file("data/notes.txt", "x")
+    file_details.make_symlink("gone", "data/broken")
+    remove_file(acme_file)
+    expected = run_session(typed)
+
+    replace_by_link(acme_folder, dead_end.target)
+    (names, target) = (io.list_names("data"), file_details.link_target(acme_folder))
+    result = run_session(typed)
+    expect result.stdout == expected.stdout and result.exit_code == expected.exit_code
+    expect result.exit_code == 0 or result.stderr.contains("data/12345678")
+    expect io.list_names("data") == names and file_details.link_target(acme_folder) == target
+  })
+}
+
 test "a session never saves over a file that it hasn't seen" with scenarios {
   (typed, question, reply) = each(
     ("12345678\n", "Batch size", "3\ny\n"),

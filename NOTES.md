@@ -92,5 +92,8 @@ None.
 - Every folder in the data folder whose name is eight digits is an originator's. If it has no
   originator.json, it counts as unreadable, its prefix can't be added, and picking it says to put the
   file back. That goes for an empty folder too, such as one left by an earlier version's unfinished add.
+- A link that's named by eight digits and leads nowhere is an unreadable originator too, and is left as
+  it is. So is one that loops, or leads out of the data folder. Its prefix can't be added, and picking it
+  gives the disk's reason. A link to a plain file isn't an originator, any more than that file would be.
 - An add that's cut short may leave a folder such as `.adding-12345678`, which isn't an originator.
   Adding that prefix again clears it away.

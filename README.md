@@ -113,17 +113,18 @@ only does so while a batch that was reserved before the number was set is still 
 Each originator has a folder in the data folder, named by its prefix, and its state is the
 originator.json in it. If that's damaged or missing, the menu says "(its file can't be read)", and
 picking it gives the reason. It gets no numbers and can't be added again, so deleting a damaged file
-doesn't help. Close every session, keep a copy of whatever is left, and choose a remedy:
+doesn't help. The same goes if its folder is a link that leads nowhere. Close every session, keep a copy
+of whatever is left, and choose a remedy:
 
-- **Put the latest file back,** as when it was only moved or renamed. The originator carries on from
-  it, and nothing is reissued.
+- **Put the latest file back,** or the folder that its link led to, as when it was only moved or renamed.
+  The originator carries on from it, and nothing is reissued.
 - **Put an older copy back.** That forgets every batch that was reserved or recorded since the copy
   was made. Their numbers can be reissued if you issue more for one of their settlement days. If the
   copy has a reserved batch, it's asked about again, and abandoning one that was sent reissues it. A
   next number that was set since is forgotten too.
 - **Mend the file by hand.** Any valid file is believed, so a sent number that it no longer counts
   as used can be reissued for that day.
-- **Remove the originator's whole folder, and add it again.** It starts afresh at 0000001, and
+- **Remove the originator's whole folder or its link, and add it again.** It starts afresh at 0000001, and
   forgets all of its batches. That can reissue numbers for any settlement day that it has had a
   batch for.
 
@@ -176,7 +177,8 @@ reference can be used again.
   and first checks that it still holds what the session last read or saved.
 - A save makes at most one of those four changes, and never forgets a used number.
 - An originator only starts afresh when it's added, and it's only added if its prefix has no folder.
-  Adding never replaces a folder. Apart from these saves and adds, nothing writes or removes a file.
+  Adding never replaces a folder or a link. Apart from these saves and adds, nothing writes or removes a
+  file.
 - A saved file reads back as the same state.
 
 ## Where the proofs stop
@@ -197,8 +199,8 @@ a kill would. They also leave out some of what the clerk types and sees. These a
   session and never take an unreadable originator as empty.
 - That answers take under a second with 50,000 kept batches.
 - That each originator has its own path in the data folder, and which folder that is.
-- That an originator whose file is missing or can't be read stays in the menu, and doesn't hold up the
-  others.
+- That an originator whose file is missing or can't be read, or whose link leads nowhere, stays in the
+  menu, and doesn't hold up the others.
 - Which settlement day `--day` or the clock gives.
 - That the menu lists every originator under the right name, and that keys at a terminal do what the
   screen says.

@@ -64,6 +64,8 @@ test "the menu leaves out whatever else is in the data folder" with scenarios {
       write_file("data/{stray}", "x")
     }
 
+    file_details.make_symlink("notes.txt", "data/00000043")
+    file_details.make_symlink("gone", "data/0000005")
     expect run_session("quit\n") == menu
   })
 }

@@ -2,6 +2,7 @@
 // holds all of its state and is only ever replaced whole. An originator lasts as long as its
 // folder, even if the file is lost.
 import file_changes { Snapshot }
+import file_details
 import io
 import json
 import ./originator { AlreadySent, Batch, Name, Originator, TooLarge }
@@ -59,7 +60,14 @@ fn Store.draft_of(self, prefix: Prefix) -> Path { "{@folder}/.adding-{prefix}" }
 
 fn Store.draft_file_of(self, prefix: Prefix) -> Path { "{@draft_of(prefix)}/{file_name}" }
 
-fn Store.has_folder(self, prefix: Prefix) -> Bool { io.stat(@folder_of(prefix))?.kind == :folder }
+// A link that can't be followed counts too, since its folder may only have been moved.
+fn Store.has_folder(self, prefix: Prefix) -> Bool {
+  kind = file_details.metadata(@folder_of(prefix), follow: false)?.kind
+  if kind != :link { return kind == :folder }
+
+  target = io.stat(@folder_of(prefix)) catch _ { none }
+  target is none or target?.kind == :folder
+}
 
 // The folder is locked, and not the file, because each save puts a new file at that name.
 fn Store.lock_of(self, prefix: Prefix) -> Path { "{@folder_of(prefix)}/" }
@@ -84,9 +92,16 @@ pub fn Store.prefixes(self) -> List<Prefix> {
 }
 
 pub fn Store.add(self, prefix: Prefix, name: Name) {
-  // A counter only starts afresh for a prefix that has no folder, whatever is or isn't in one.
+  // A counter only starts afresh for a prefix that has no folder, whatever is or isn't in one, and
+  // no link that might be to one.
   claim before Originator.new(fresh, _) {
-    last io.stat(path) returned found and path == @folder_of(fresh) and found?.kind != :folder
+    last file_details.metadata(path, follow) returned found
+      and path == @folder_of(fresh)
+      and not follow
+      and found?.kind != :folder
+      and if found?.kind == :link {
+        last io.stat(link) returned some(target) and link == path and target.kind != :folder
+      }
   }
 
   // It only writes to the draft, and never replaces an originator's folder with it, which would

@@ -78,6 +78,21 @@ session 08 12345678 1 y
 expect_text out "00000042  (its file can't be read)"
 expect_text out '  123456780000015'
 
+# An originator whose link leads nowhere is still listed, and carries on once the link is mended.
+session 08 add 00000043 Cole 00000043 5 y
+mv data/00000043 data/cole2
+ln -s cole data/00000043
+code=0
+session 08 list '' add 00000043 Cole 00000043 1 y 2> err || code=$?
+[ "$code" = 1 ]
+expect_text out "00000043: its file can't be read."
+expect_text out 'Not added'
+expect_text err 'data/00000043'
+[ ! -e data/cole ]
+mv data/cole2 data/cole
+session 08 00000043 1 y
+expect_text out '  000000430000006'
+
 # An originator whose file is gone can't be added again, and carries on once it's back.
 mv data/12345678/originator.json kept
 code=0

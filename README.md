@@ -124,9 +124,9 @@ of whatever is left, and choose a remedy:
   next number that was set since is forgotten too.
 - **Mend the file by hand.** Any valid file is believed, so a sent number that it no longer counts
   as used can be reissued for that day.
-- **Remove the originator's whole folder or its link, and add it again.** It starts afresh at 0000001, and
-  forgets all of its batches. That can reissue numbers for any settlement day that it has had a
-  batch for.
+- **Remove the originator's whole folder or its link, and add it again.** It starts afresh at
+  0000001, and forgets all of its batches. That can reissue numbers for any settlement day that it
+  has had a batch for.
 
 After any but the first, only issue numbers for settlement days that have no forgotten batch. Mind
 the batches that were sent ahead with `--day`. A forgotten batch isn't found or listed either, and its
@@ -173,6 +173,7 @@ reference can be used again.
 
 **What's saved**
 - Reserving, recording, abandoning and setting the next number only succeed once they're saved.
+- No data folder is opened by a path that starts with `~`.
 - A session locks an originator before it reads the file that it will save. Each save goes to that file,
   and first checks that it still holds what the session last read or saved.
 - A save makes at most one of those four changes, and never forgets a used number.
@@ -204,6 +205,7 @@ a kill would. They also leave out some of what the clerk types and sees. These a
 - Which settlement day `--day` or the clock gives.
 - That the menu lists every originator under the right name, and that keys at a terminal do what the
   screen says.
+- That a reserved batch is noted above a terminal's menu, and never changes which line a search picks.
 - The wording of every message, including the heading above a batch's runs, and the exit codes.
 
 ## What's checked at run time
@@ -217,4 +219,5 @@ These aren't detected, and each would reissue numbers:
 
 - An older copy that's put back between sessions.
 - A file that's edited or damaged, but is still valid.
-- An originator that's added again, after its whole folder was removed or in another data folder.
+- An originator that's added again, after its whole folder or its link was removed, or in another data
+  folder.

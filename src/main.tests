@@ -8,36 +8,12 @@ import server/scenarios {
   CommandResult, HostProcess, becomes_true, check_all_or_nothing, move_clock, power_loss, read_file,
   remove_file, run_command, set_disk_fault, start_command, write_file,
 }
-
-const acme_file = "data/12345678/originator.json"
-const acme_folder: Path = "data/12345678"
-const acme_path: Path = "data/12345678/originator.json"
-
-fn on_new_machine(scene: fn()) { scenarios.run(main, autostart: false, scene) }
-
-fn with_acme(scene: fn()) {
-  on_new_machine(() => {
-    expect run_session("add\n12345678\nAcme\n").exit_code == 0
-    scene()
-  })
-}
-
-fn arguments(day: Int = 7) -> Text { "--data data --day 2027-01-{day.zero_pad(2)}" }
-
-fn run_session(input: [u8], day: Int = 7) -> CommandResult {
-  run_command(arguments(day), input: input)
-}
-
-// The lines that show trace numbers, under any prefix. In the menu, a space follows the prefix.
-fn runs_in(output: Str) -> List<Text> {
-  lines: List<Text> = output.lines().map(line => "{line.trim()}")
-  lines.filter(line => line.size > 8 and line.bytes[..9].all(byte => byte.is_digit()))
-}
-
-fn send(size: Int, day: Int = 7) -> List<Text> {
-  result = run_session("12345678\n{size}\ny\n", day)
-  expect result.exit_code == 0
-  runs_in(result.stdout)
+import ./helpers {
+  abandon, acme_file, acme_folder, acme_path, acme_unreadable, already_added, answer, arguments,
+  between, days_of, earlier_batch, find_question, found_for, kept_state, leave_reserved, listed,
+  nearly_used_up, next_question, numbers_in, on_new_machine, record_reserved, reply_to, run_session,
+  runs_in, saved_state, send, send_for_acme_and_bolt, set_for_acme, set_next, size_question,
+  state_with_matches, state_with_no_batches, with_acme,
 }
 
 test "an originator that's added is in the next session's menu" with scenarios {
@@ -225,8 +201,6 @@ test "a size that isn't a count is asked for again" with scenarios {
   })
 }
 
-const size_question = "Batch size, like 250 or 250 as payroll.ach (blank to go back):\n"
-
 test "a bad size or reference gets its own hint, and the question again" with scenarios {
   with_acme(() => {
     typed = "12345678\n250 payroll.ach\n1 000\n0 as x\n250 as\n2  AS  same as before\n"
@@ -252,11 +226,6 @@ test "a script that's out of step doesn't have a prefix recorded as a size" with
     expect listed() == "Batches settling on 2027-01-07:\nNone."
     expect send(1) == ["123456780000001"]
   })
-}
-
-// What Acme's clerk is told about this request, up to the menu. Any batch is abandoned.
-fn reply_to(typed: Str, day: Int = 7) -> Text {
-  between(run_session("12345678\n{typed}\nn\n", day).stdout, size_question, "\nOriginator:")
 }
 
 test "only a size of eight digits that starts with 0 is refused as a prefix" with scenarios {
@@ -320,16 +289,6 @@ test "a reference is refused however its accents and invisible characters are ty
   })
 }
 
-// As an earlier version saved it, when references had to be exactly the same to match.
-const state_with_matches = `{"prefix":"12345678","name":"Acme","counter":3,`
-  + `"reserved":{"day":"2027-01-07","size":1,"reference":`
-  + "\"caf\u{e9}.ach\u{200b}\"},"
-  + `"unused":{"2027-01-07":{"runs":[{"first":3,"last":9999999}]}},`
-  + `"kept":{"2027-01-07":[{"runs":[{"first":1,"last":1}],"reference":`
-  + "\"caf\u{e9}.ach\"},"
-  + `{"runs":[{"first":2,"last":2}],"reference":`
-  + "\"cafe\u{301}.ach\"}]}}"
-
 test "an earlier version's matching references are kept, and the first is named" with scenarios {
   expected = """
     Batches settling on 2027-01-07:
@@ -374,16 +333,6 @@ test "a batch with no answer stays reserved for its own day" (is_sent: Bool) wit
     expect send(9_999_997).is_empty() == is_sent
   })
 }
-
-fn leave_reserved() { expect run_session("12345678\n250\n").exit_code == 1 }
-
-const earlier_batch = """
-  This batch was never recorded or abandoned. Find out whether its file was sent.
-  Still reserved: 250 numbers for Acme, settling on 2027-01-07:
-    123456780000001 to 123456780000250
-  Type sent to record this batch, or abandon to release it:
-
-  """
 
 test "answers that were meant for a new batch don't settle an earlier one" with scenarios {
   reply = each("y", "n")
@@ -439,13 +388,6 @@ test "a batch that was just reserved takes y or n, and not sent or abandon" with
     expect output.count("Type y or n.") == 2 and output.contains("Recorded 3 numbers as sent.")
     expect runs_in(output) == ["123456780000001 to 123456780000003"]
   })
-}
-
-// Types at a running session, and waits for it to print the text.
-fn answer(session: HostProcess, typed: Str, expected: Str) {
-  seen = session.stdout().size
-  session.type_text(typed)
-  expect becomes_true(5s, () => session.stdout()[seen..].contains(expected))
 }
 
 test "a second clerk can't touch an open batch, but can serve another originator" with scenarios {
@@ -541,14 +483,6 @@ test "whatever fails while clerks add one prefix at once, no batch is forgotten"
     next = numbers_in(output).last() else panic("a batch is issued")
     expect outputs.all(earlier => numbers_in(earlier).all(number => number < next))
   })
-}
-
-// Records the reserved batch if there is one, and returns its numbers. Otherwise the "sent" is
-// rejected as a batch size.
-fn record_reserved() -> List<Text> {
-  result = run_session("12345678\nsent\n")
-  expect result.exit_code == 0
-  runs_in(result.stdout)
 }
 
 const wrapped_batch: List<Text> = ["123456789999999", "123456780000001 to 123456780000002"]
@@ -651,10 +585,6 @@ test "a batch isn't recorded if its numbers couldn't be shown" with scenarios {
   })
 }
 
-const saved_state = `{"prefix":"12345678","name":"Acme","counter":8,`
-  + `"reserved":{"day":"2027-01-07","size":3},`
-  + `"unused":{"2027-01-07":{"runs":[{"first":2,"last":4},{"first":7,"last":8}]}}}`
-
 // A reserved batch's numbers are worked out from the file, so later versions have to agree on them.
 test "a saved reservation keeps its numbers" with scenarios {
   with_acme(() => {
@@ -702,12 +632,6 @@ test "a damaged file issues nothing, and is left as it is" with scenarios {
   })
 }
 
-const kept_state = `{"prefix":"12345678","name":"Acme","counter":9,`
-  + `"reserved":{"day":"2027-01-07","size":1,"reference":"c.ach"},`
-  + `"unused":{"2027-01-07":{"runs":[{"first":9,"last":9999999}]}},`
-  + `"kept":{"2027-01-07":[{"runs":[{"first":3,"last":5}],"reference":"a.ach"},`
-  + `{"runs":[{"first":6,"last":8}],"reference":"b.ach"}]}}`
-
 test "a file whose kept batches contradict it is damaged" with scenarios {
   (good, bad) = each(
     (`"last":5`, `"last":6`),
@@ -730,8 +654,6 @@ test "a file whose kept batches contradict it is damaged" with scenarios {
     expect runs_in(result.stdout).is_empty() and read_file(acme_file) == damaged
   })
 }
-
-const already_added = "Not added: there's already an originator with the prefix 12345678.\n"
 
 test "an originator whose file is gone issues nothing until it's put back" with scenarios {
   with_acme(() => {
@@ -1180,30 +1102,6 @@ fn set_start(prefix: Str, start: Start) -> Int {
   starts[start] - 1
 }
 
-fn nearly_used_up(prefix: Str) -> Text {
-  runs = [(1, 4), (7, 7), (500, 501), (9_999_997, 9_999_999)].map(
-    ((first, last)) => "\{\"first\":{first},\"last\":{last}}"
-  )
-  day = `{"runs":[` + runs.join(",") + "]}"
-  `{"prefix":"`
-    + prefix
-    + `","name":"Acme","counter":500,"unused":`
-    + "\{\"2027-01-07\":{day},\"2027-01-08\":{day}}}"
-}
-
-// The sequence numbers that were shown, which all have to be under this prefix.
-fn numbers_in(output: Str, prefix: Str = "12345678") -> List<Int> {
-  var numbers = List<Int>()
-  for line in runs_in(output) {
-    expect line.starts_with(prefix) and line.last_bytes(15).starts_with(prefix)
-    first = line[8..15].to_int() else panic("a line starts with a number")
-    last = line.last_bytes(7).to_int() else panic("a line ends with a number")
-    for number in first..=last { numbers.push(number) }
-  }
-
-  numbers
-}
-
 test "sessions agree with a plain list of used numbers" (visits: Visits) with scenarios {
   prefixes = ["12345678", "00000042"]
   on_new_machine(() => {
@@ -1246,29 +1144,6 @@ test "sessions agree with a plain list of used numbers" (visits: Visits) with sc
       }
     }
   })
-}
-
-// What `list` prints, from its heading up to the menu.
-fn listed(typed_day: Str = "", day: Int = 7) -> Text {
-  result = run_session("list\n{typed_day}\nquit\n", day)
-  expect result.exit_code == 0
-  between(result.stdout, "Settlement day (blank for 2027-01-{day.zero_pad(2)}):\n", "\nOriginator:")
-}
-
-fn between(output: Str, start: Str, end: Str) -> Text {
-  rest = output.cut_text(start).1 else panic("the question is asked")
-  (middle, some(_)) = rest.cut_text(end) else panic("the session goes on")
-  middle
-}
-
-fn send_for_acme_and_bolt() {
-  output = run_session("12345678\n250 as payroll.ach\ny\n12345678\n40\ny\n").stdout
-  expect output.contains(
-    "\nReserved 250 numbers for Acme, settling on 2027-01-07, as payroll.ach:\n"
-  )
-  expect output.contains("\nReserved 40 numbers for Acme, settling on 2027-01-07:\n")
-  _ = run_session("12345678\n7 as lost.ach\nn\n")
-  _ = run_session("add\n00000042\nBolt\n00000042\n1 as payroll.ach\ny\nadd\n87654321\nCole\n")
 }
 
 test "a day's list has each originator's recorded batches, in the menu's order" with scenarios {
@@ -1318,10 +1193,6 @@ test "a blank day is the one that the question named, even after midnight" with 
   })
 }
 
-const state_with_no_batches = `{"prefix":"12345678","name":"Acme","counter":251,`
-  + `"reserved":{"day":"2027-01-07","size":40},`
-  + `"unused":{"2027-01-07":{"runs":[{"first":251,"last":9999999}]}}}`
-
 test "numbers that an earlier version recorded are listed before the kept batches" with scenarios {
   expected = """
     Batches settling on 2027-01-07:
@@ -1339,8 +1210,6 @@ test "numbers that an earlier version recorded are listed before the kept batche
     expect listed() == expected
   })
 }
-
-const acme_unreadable = "12345678: its file can't be read."
 
 fn lose_acme_after_sending() {
   _ = run_session("12345678\n250\ny\nadd\n87654321\nBolt\n87654321\n2\ny\n")
@@ -1372,23 +1241,6 @@ test "whatever fails, what a list has shown survives a power cut" with scenarios
     power_loss()
     expect listed() == shown
   })
-}
-
-const find_question = "Trace number (blank to go back):\n"
-
-// What `find` prints for each answer, in one session.
-fn found_for(typed: [Str], day: Int = 7) -> List<Text> {
-  result = run_session("find\n{typed.join("\n")}\n\nquit\n", day)
-  expect result.exit_code == 0
-  answers = between(result.stdout, find_question, "\n{find_question}Originator:")
-  answers.split_text("\n{find_question}").map(text => "{text}")
-}
-
-// The lines that `find` prints for one of Acme's numbers, after the first.
-fn days_of(number: Str) -> List<Text> {
-  lines = found_for([number]).join("\n").split_text("\n  ").map(line => "{line}")
-  expect lines[0] == "{number} belongs to Acme."
-  copy lines[1..]
 }
 
 test "find answers until a blank, whatever the session's day is" with scenarios {
@@ -1620,21 +1472,6 @@ test "find and list agree with what the clerks were shown" (orders: Orders, leav
     expect found_for(typed_numbers.map(text => text[..])) == wanted.map(n => expected_find(seen, n))
   })
 }
-
-const next_question = "Next trace number (blank to go back):\n"
-
-// What `next` prints for this number, up to the menu.
-fn set_next(number: Str) -> Text {
-  result = run_session("next\n{number}\nquit\n")
-  expect result.exit_code == 0
-  between(result.stdout, next_question, "\nOriginator:")
-}
-
-fn set_for_acme(number: Str) {
-  expect set_next(number) == "Acme's numbers carry on from {number}."
-}
-
-fn abandon(size: Int) -> List<Text> { runs_in(run_session("12345678\n{size}\nn\n").stdout) }
 
 test "numbers carry on from the one that's set, and those passed over aren't sent" with scenarios {
   expected = """

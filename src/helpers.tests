@@ -1,18 +1,19 @@
 // What the tests of whole sessions share. They run the real main on a simulated machine.
-import server/scenarios { CommandResult, HostProcess, becomes_true, run_command }
+import server/scenarios {
+  CommandResult, HostProcess, becomes_true, read_file, remove_file, run_command, write_file,
+}
 import ./main
 
 // ---- Running sessions
 
-pub const acme_file = "data/12345678/originator.json"
-pub const acme_folder: Path = "data/12345678"
-pub const acme_path: Path = "data/12345678/originator.json"
+// What a clerk types to add Acme, the originator that most tests use.
+pub const add_acme = "add\n12345678\nAcme\n"
 
 pub fn on_new_machine(scene: fn()) { scenarios.run(main.main, autostart: false, scene) }
 
 pub fn with_acme(scene: fn()) {
   on_new_machine(() => {
-    expect run_session("add\n12345678\nAcme\n").exit_code == 0
+    expect run_session(add_acme).exit_code == 0
     scene()
   })
 }
@@ -61,17 +62,19 @@ pub fn numbers_in(output: Str, prefix: Str = "12345678") -> List<Int> {
 
 pub const size_question = "Batch size, like 250 or 250 as payroll.ach (blank to go back):\n"
 
-pub fn send(size: Int, day: Int = 7) -> List<Text> {
-  result = run_session("12345678\n{size}\ny\n", day)
+// Asks for a batch and answers y or n. Returns all that the session prints.
+fn run_batch(request: Str, verdict: Str, day: Int) -> Text {
+  result = run_session("12345678\n{request}\n{verdict}\n", day)
   expect result.exit_code == 0
-  runs_in(result.stdout)
+  result.stdout
 }
 
-pub fn abandon(size: Int) -> List<Text> { runs_in(run_session("12345678\n{size}\nn\n").stdout) }
+// Records a batch, and returns its runs. There are none if it's refused.
+pub fn send(size: Int, day: Int = 7) -> List<Text> { runs_in(run_batch("{size}", "y", day)) }
 
-// What Acme's clerk is told about this request, up to the menu. Any batch is abandoned.
-pub fn reply_to(typed: Str, day: Int = 7) -> Text {
-  between(run_session("12345678\n{typed}\nn\n", day).stdout, size_question, "\nOriginator:")
+// What the clerk is told about this request, up to the menu. Any batch is abandoned.
+pub fn reply_to(request: Str) -> Text {
+  between(run_batch(request, "n", day: 7), size_question, "\nOriginator:")
 }
 
 pub fn leave_reserved() { expect run_session("12345678\n250\n").exit_code == 1 }
@@ -131,6 +134,7 @@ pub fn set_next(number: Str) -> Text {
   between(result.stdout, next_question, "\nOriginator:")
 }
 
+// Sets the next number, which has to be accepted, of an originator that's named Acme.
 pub fn set_for_acme(number: Str) {
   expect set_next(number) == "Acme's numbers carry on from {number}."
 }
@@ -146,6 +150,15 @@ pub fn send_for_acme_and_bolt() {
 }
 
 // ---- Saved files
+
+pub const acme_folder: Path = "data/12345678"
+pub const acme_file: Path = "data/12345678/originator.json"
+
+pub fn read_acme_file() -> Text? { read_file(acme_file.display()) }
+
+pub fn write_acme_file(contents: Str) { write_file(acme_file.display(), contents) }
+
+pub fn remove_acme_file() { remove_file(acme_file.display()) }
 
 pub const saved_state = `{"prefix":"12345678","name":"Acme","counter":8,`
   + `"reserved":{"day":"2027-01-07","size":3},`

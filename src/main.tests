@@ -6,14 +6,15 @@ import time
 import extra/tui
 import server/scenarios {
   CommandResult, HostProcess, becomes_true, check_all_or_nothing, move_clock, power_loss, read_file,
-  remove_file, run_command, set_disk_fault, start_command, write_file,
+  run_command, set_disk_fault, start_command, write_file,
 }
 import ./helpers {
-  abandon, acme_file, acme_folder, acme_path, acme_unreadable, already_added, answer, arguments,
-  between, days_of, earlier_batch, find_question, found_for, kept_state, leave_reserved, listed,
-  nearly_used_up, next_question, numbers_in, on_new_machine, record_reserved, reply_to, run_session,
-  runs_in, saved_state, send, send_for_acme_and_bolt, set_for_acme, set_next, size_question,
-  state_with_matches, state_with_no_batches, with_acme,
+  acme_file, acme_folder, acme_unreadable, add_acme, already_added, answer, arguments, between,
+  days_of, earlier_batch, find_question, found_for, kept_state, leave_reserved, listed,
+  nearly_used_up, next_question, numbers_in, on_new_machine, read_acme_file, record_reserved,
+  remove_acme_file, reply_to, run_session, runs_in, saved_state, send, send_for_acme_and_bolt,
+  set_for_acme, set_next, size_question, state_with_matches, state_with_no_batches, with_acme,
+  write_acme_file,
 }
 
 test "an originator that's added is in the next session's menu" with scenarios {
@@ -61,21 +62,21 @@ test "a bad choice, prefix or name is asked for again" with scenarios {
 test "a blank answer goes back, and adds nothing" with scenarios {
   on_new_machine(() => {
     expect run_session("add\n\nadd\n12345678\n\n").stdout.count("Originator:") == 3
-    expect read_file(acme_file) is none
+    expect read_acme_file() is none
   })
 }
 
 test "a prefix can't be added twice" with scenarios {
   with_acme(() => {
-    before = read_file(acme_file)
+    before = read_acme_file()
     expect run_session("add\n12345678\nOther\n").stdout.contains("Not added")
-    expect read_file(acme_file) == before
+    expect read_acme_file() == before
   })
 }
 
 test "the state is under the home folder, unless another is named" with scenarios {
   on_new_machine(() => {
-    input = "add\n12345678\nAcme\n"
+    input = add_acme
     expect run_command("HOME=/ann", input: input).exit_code == 0
     expect read_file("/ann/.local/share/trace-numbers/12345678/originator.json") is not none
     expect run_command("HOME=/ann XDG_DATA_HOME=/xdg", input: input).exit_code == 0
@@ -85,7 +86,7 @@ test "the state is under the home folder, unless another is named" with scenario
 
 test "with no home folder, the program doesn't start a second set of counters" with scenarios {
   on_new_machine(() => {
-    result = run_command("HOME=", input: "add\n12345678\nAcme\n")
+    result = run_command("HOME=", input: add_acme)
     expect result.exit_code == 2 and result.stdout == "" and result.stderr.contains("HOME")
   })
 }
@@ -96,7 +97,7 @@ test "the default folder never depends on the working folder" with scenarios {
   on_new_machine(() => {
     // An XDG_DATA_HOME that can't be used isn't passed over, since it may hold counters already.
     other = if name == "HOME" { "XDG_DATA_HOME=" } else { "HOME=/home" }
-    result = run_command("{other} {name}={value}", input: "add\n12345678\nAcme\n")
+    result = run_command("{other} {name}={value}", input: add_acme)
     if value.starts_with("/") {
       expect result.exit_code == 0
       expect read_file("{value.trim_suffix("/")}/{below}/12345678/originator.json") is not none
@@ -117,7 +118,7 @@ test "a --data that starts with ~ is refused, and nothing is made" with scenario
   on_new_machine(() => {
     write_file("/ann/.profile", "")
     before = io.list_names(".")
-    expect run_command("HOME=/ann {option}", input: "add\n12345678\nAcme\n") == tilde_refusal
+    expect run_command("HOME=/ann {option}", input: add_acme) == tilde_refusal
     expect io.list_names(".") == before and io.list_names("/ann") == [".profile"]
   })
 }
@@ -125,17 +126,17 @@ test "a --data that starts with ~ is refused, and nothing is made" with scenario
 test "data that's already in a folder named ~ is reached through ./~" with scenarios {
   command = "--data './~/traces' --day 2027-01-07"
   on_new_machine(() => {
-    _ = run_command(command, input: "add\n12345678\nAcme\n12345678\n250\ny\n")
+    _ = run_command(command, input: "{add_acme}12345678\n250\ny\n")
     expect run_command("--data=~/traces", input: "12345678\n1\ny\n") == tilde_refusal
     expect runs_in(run_command(command, input: "12345678\n1\ny\n").stdout) == ["123456780000251"]
-    expect run_command("--data 'old~'", input: "add\n12345678\nAcme\n").stdout.contains("Added")
+    expect run_command("--data 'old~'", input: add_acme).stdout.contains("Added")
   })
 }
 
 test "an originator that can't be saved is an error" with scenarios {
   on_new_machine(() => {
     set_disk_fault(:full)
-    result = run_session("add\n12345678\nAcme\n")
+    result = run_session(add_acme)
     expect result.exit_code == 1 and result.stderr.contains("data/.adding-12345678")
     expect not result.stdout.contains("Added")
   })
@@ -186,10 +187,10 @@ test "each originator has its own numbers" with scenarios {
 test "a batch that's too large is refused, and changes nothing" with scenarios {
   with_acme(() => {
     _ = send(9_999_997)
-    before = read_file(acme_file)
+    before = read_acme_file()
     output = run_session("12345678\n3\n").stdout
     expect output.contains("Refused: that's more than the 2 numbers left for 2027-01-07.")
-    expect runs_in(output).is_empty() and read_file(acme_file) == before
+    expect runs_in(output).is_empty() and read_acme_file() == before
     expect send(2) == ["123456789999998 to 123456789999999"]
   })
 }
@@ -252,11 +253,11 @@ test "a reference is saved with its reservation" with scenarios {
 test "a reference that was sent that day is refused, and no other is" with scenarios {
   with_acme(() => {
     _ = run_session("12345678\n250 as payroll.ach\ny\n")
-    before = read_file(acme_file)
+    before = read_acme_file()
     output = run_session("12345678\n3 as payroll.ach\n12345678\n9999999 as payroll.ach\n").stdout
     refusal = "Refused: payroll.ach is already batch 1 of 2027-01-07. None were issued.\n"
     expect output.count("\n{refusal}Originator:") == 2
-    expect runs_in(output).is_empty() and read_file(acme_file) == before
+    expect runs_in(output).is_empty() and read_acme_file() == before
 
     for reply in ["n", "y"] {
       shown = runs_in(run_session("12345678\n3 as Payroll.ach\n{reply}\n").stdout)
@@ -301,7 +302,7 @@ test "an earlier version's matching references are kept, and the first is named"
         123456780000003
     """
   on_new_machine(() => {
-    write_file(acme_file, state_with_matches)
+    write_acme_file(state_with_matches)
     expect record_reserved() == ["123456780000003"]
     expect listed() == expected
     expect reply_to("1 as cafe\u{301}.ach") == repeat_refusal("cafe\u{301}.ach", 1)
@@ -373,11 +374,11 @@ test "any other answer about an earlier batch gets the hint and the question" wi
   reply = each("no", "a", "sen", "sent it", "not sent", "abandoned", "sent abandon", "ſent")
   with_acme(() => {
     leave_reserved()
-    before = read_file(acme_file)
+    before = read_acme_file()
     result = run_session(concat(["12345678\n{reply}\nsent", [0xff], "\n"]))
     again = "Type sent or abandon.\nType sent to record this batch, or abandon to release it:\n"
     expect result.stdout.ends_with("{earlier_batch}{again}{again}")
-    expect result.exit_code == 1 and read_file(acme_file) == before
+    expect result.exit_code == 1 and read_acme_file() == before
   })
 }
 
@@ -446,9 +447,7 @@ test "clerks who work at once never get the same number" with scenarios {
 
 test "two clerks can't both add one prefix" with scenarios {
   on_new_machine(() => {
-    outputs = simulate(only: [], () => {
-      tasks.map_index(2, _ => run_session("add\n12345678\nAcme\n").stdout)
-    })
+    outputs = simulate(only: [], () => { tasks.map_index(2, _ => run_session(add_acme).stdout) })
 
     expect outputs.count(output => output.contains("Added Acme")) == 1
   })
@@ -456,17 +455,17 @@ test "two clerks can't both add one prefix" with scenarios {
 
 test "whatever fails, adding an originator is all or nothing" with scenarios {
   on_new_machine(() => {
-    check_all_or_nothing(arguments(), input: "add\n12345678\nAcme\n", reads: [arguments()])
+    check_all_or_nothing(arguments(), input: add_acme, reads: [arguments()])
   })
 }
 
 test "whatever fails in an add, a batch that's then sent survives a power cut" with scenarios {
   on_new_machine(() => {
-    _ = simulate(() => run_session("add\n12345678\nAcme\n"))
+    _ = simulate(() => run_session(add_acme))
     sent = send(1)
 
     power_loss()
-    expect run_session("add\n12345678\nAcme\n").stdout.contains("Added") == sent.is_empty()
+    expect run_session(add_acme).stdout.contains("Added") == sent.is_empty()
     expect send(1) == ["12345678000000{sent.size + 1}"]
   })
 }
@@ -479,7 +478,7 @@ test "whatever fails while clerks add one prefix at once, no batch is forgotten"
 
     expect outputs.count(output => output.contains("Added")) <= 1
 
-    output = run_session("add\n12345678\nAcme\n12345678\nsent\n\n12345678\n1\ny\n").stdout
+    output = run_session("{add_acme}12345678\nsent\n\n12345678\n1\ny\n").stdout
     next = numbers_in(output).last() else panic("a batch is issued")
     expect outputs.all(earlier => numbers_in(earlier).all(number => number < next))
   })
@@ -525,8 +524,8 @@ test "whatever fails in the very first session, later batches survive a power cu
   command = "HOME=/ann --day 2027-01-07"
   on_new_machine(() => {
     write_file("/ann/.profile", "")
-    _ = simulate(() => run_command(command, input: "add\n12345678\nAcme\n"))
-    input = "add\n12345678\nAcme\n12345678\n1\ny\n"
+    _ = simulate(() => run_command(command, input: add_acme))
+    input = "{add_acme}12345678\n1\ny\n"
     expect runs_in(run_command(command, input: input).stdout) == ["123456780000001"]
 
     power_loss()
@@ -555,7 +554,7 @@ test "a batch that can't be saved isn't shown" with scenarios {
     answer(session, "12345678\n", "Batch size")
     set_disk_fault(:full)
     session.type_text("3\ny\n")
-    expect session.wait_for_exit(5s) == 1 and session.stderr().contains(acme_file)
+    expect session.wait_for_exit(5s) == 1 and session.stderr().contains(acme_file.display())
     expect runs_in(session.stdout()).is_empty()
   })
 }
@@ -588,7 +587,7 @@ test "a batch isn't recorded if its numbers couldn't be shown" with scenarios {
 // A reserved batch's numbers are worked out from the file, so later versions have to agree on them.
 test "a saved reservation keeps its numbers" with scenarios {
   with_acme(() => {
-    write_file(acme_file, saved_state)
+    write_acme_file(saved_state)
     expect record_reserved() == ["123456780000008", "123456780000002 to 123456780000003"]
   })
 }
@@ -624,11 +623,11 @@ test "a damaged file issues nothing, and is left as it is" with scenarios {
     saved_state.replace(`"reserved":{"day":"2027-01-07","size":3}`, `"next_counter":2`),
   )
   with_acme(() => {
-    write_file(acme_file, damaged)
-    result = run_session("add\n12345678\nAcme\n12345678\nsent\n")
+    write_acme_file(damaged)
+    result = run_session("{add_acme}12345678\nsent\n")
     expect result.stdout.contains("12345678  (its file can't be read)")
     expect result.exit_code == 1 and result.stderr.contains("originator.json is damaged")
-    expect runs_in(result.stdout).is_empty() and read_file(acme_file) == damaged
+    expect runs_in(result.stdout).is_empty() and read_acme_file() == damaged
   })
 }
 
@@ -644,14 +643,14 @@ test "a file whose kept batches contradict it is damaged" with scenarios {
     ("a.ach", " "),
   )
   with_acme(() => {
-    write_file(acme_file, kept_state)
+    write_acme_file(kept_state)
     expect record_reserved() == ["123456780000009"]
 
     damaged = kept_state.replace(good, bad)
-    write_file(acme_file, damaged)
+    write_acme_file(damaged)
     result = run_session("12345678\nsent\n")
     expect result.exit_code == 1 and result.stderr.contains("originator.json is damaged")
-    expect runs_in(result.stdout).is_empty() and read_file(acme_file) == damaged
+    expect runs_in(result.stdout).is_empty() and read_acme_file() == damaged
   })
 }
 
@@ -659,15 +658,15 @@ test "an originator whose file is gone issues nothing until it's put back" with 
   with_acme(() => {
     _ = send(250)
     _ = run_session("add\n87654321\nBolt\n")
-    io.rename(acme_path, "elsewhere.json")
+    io.rename(acme_file, "elsewhere.json")
 
-    result = run_session("add\n12345678\nAcme\n87654321\n2\ny\n12345678\n5\ny\n")
+    result = run_session("{add_acme}87654321\n2\ny\n12345678\n5\ny\n")
     expect runs_in(result.stdout) == ["876543210000001 to 876543210000002"]
     expect result.stdout.contains("12345678  (its file can't be read)")
     expect result.stdout.contains(already_added) and result.exit_code == 1
     expect result.stderr.contains("{acme_file} is missing. Put it back")
 
-    io.rename("elsewhere.json", acme_path)
+    io.rename("elsewhere.json", acme_file)
     expect send(5) == ["123456780000251 to 123456780000255"]
   })
 }
@@ -677,24 +676,23 @@ test "removing its whole folder starts an originator afresh" with scenarios {
     _ = send(250)
     io.remove_tree(acme_folder)
     expect not run_session("quit\n").stdout.contains("12345678")
-    expect run_session("add\n12345678\nAcme\n").stdout.contains("Added Acme")
+    expect run_session(add_acme).stdout.contains("Added Acme")
     expect send(1, day: 8) == ["123456780000001"]
   })
 }
 
 test "a file from an earlier version opens, and losing it doesn't free the prefix" with scenarios {
   on_new_machine(() => {
-    write_file(
-      acme_file,
+    write_acme_file(
       `{"prefix":"12345678","name":"Acme","counter":1,`
-        + `"reserved":{"day":"2027-01-07","size":250},"unused":{}}`,
+        + `"reserved":{"day":"2027-01-07","size":250},"unused":{}}`
     )
     output = run_session("12345678\nsent\n").stdout
     expect output.contains("{earlier_batch}Recorded 250 numbers as sent.\n")
 
-    remove_file(acme_file)
-    expect run_session("add\n12345678\nAcme\n").stdout.contains(already_added)
-    expect read_file(acme_file) is none
+    remove_acme_file()
+    expect run_session(add_acme).stdout.contains(already_added)
+    expect read_acme_file() is none
   })
 }
 
@@ -704,8 +702,8 @@ type Steps = List<Step> where it.size <= 12
 
 fn lose_file(loss: Loss) {
   match loss {
-    :deleted => io.remove(acme_path)
-    :renamed => io.rename(acme_path, "{acme_path}.bad")
+    :deleted => io.remove(acme_file)
+    :renamed => io.rename(acme_file, "{acme_file}.bad")
     :folder_emptied => for name in io.list_names(acme_folder) { io.remove("{acme_folder}/{name}") }
   }
 }
@@ -722,12 +720,12 @@ test "while its folder remains, an originator's numbers never restart" (steps: S
           expect numbers_in(result.stdout) == if lost is none { [issued.size + 1] } else { [] }
           issued.extend(numbers_in(result.stdout))
         }
-        :add_again => expect run_session("add\n12345678\nAcme\n").stdout.contains(already_added)
+        :add_again => expect run_session(add_acme).stdout.contains(already_added)
         :lose_file(loss) => if lost is none {
-          lost = read_file(acme_file)
+          lost = read_acme_file()
           lose_file(loss)
         }
-        :put_back => if lost.take() is some(contents) { write_file(acme_file, contents) }
+        :put_back => if lost.take() is some(contents) { write_acme_file(contents) }
       }
     }
   })
@@ -782,7 +780,7 @@ test "an originator whose link leads nowhere can't be read until it's mended" wi
     expect found_for(["123456780000001"]) == [acme_unreadable]
     expect set_next("123456780000100") == acme_unreadable
 
-    result = run_session("add\n12345678\nAcme\n12345678\n1\ny\n")
+    result = run_session("{add_acme}12345678\n1\ny\n")
     expect result.stdout.contains(
       "{already_added}Originator:\n  12345678  (its file can't be read)\n"
     )
@@ -811,13 +809,13 @@ test "however a link leads nowhere, the answers are those for a missing file" wi
     "list\n\n",
     "find\n123456780000001\n\n",
     "next\n123456780000100\n",
-    "add\n12345678\nAcme\n",
+    add_acme,
     "12345678\n1\ny\n",
   )
   with_acme(() => {
     write_file("data/notes.txt", "x")
     file_details.make_symlink("gone", "data/broken")
-    remove_file(acme_file)
+    remove_acme_file()
     expected = run_session(typed)
 
     replace_by_link(acme_folder, dead_end.target)
@@ -839,14 +837,14 @@ test "a session never saves over a file that it hasn't seen" with scenarios {
   with_acme(() => {
     session = start_command(arguments())
     answer(session, typed, question)
-    if replacement is some(text) { write_file(acme_file, text) } else { remove_file(acme_file) }
+    if replacement is some(text) { write_acme_file(text) } else { remove_acme_file() }
 
     // The session shows no more numbers, and doesn't say that it has recorded or abandoned any.
     printed = session.stdout()
     session.type_text(reply)
     session.close_input()
     expect session.wait_for_exit(5s) is not none
-    expect read_file(acme_file) == replacement and session.stdout() == printed
+    expect read_acme_file() == replacement and session.stdout() == printed
     expect session.exit_code() == 1 and session.stderr().contains("was changed by something else")
   })
 }
@@ -856,9 +854,9 @@ test "a file that's replaced by an exact copy doesn't stop a session" with scena
     session = start_command(arguments())
     for (typed, question) in [("12345678\n", "Batch size"), ("3\n", "[y/n]")] {
       answer(session, typed, question)
-      contents = read_file(acme_file) else panic("Acme has a file")
-      remove_file(acme_file)
-      write_file(acme_file, contents)
+      contents = read_acme_file() else panic("Acme has a file")
+      remove_acme_file()
+      write_acme_file(contents)
     }
 
     answer(session, "y\n", "Recorded 3 numbers")
@@ -988,10 +986,10 @@ test "a search picks the same line, whichever batches are reserved" (
 test "on a terminal, Esc, Ctrl-C or Ctrl-D before a size ends the session quietly" with scenarios {
   keys = each("\u{1b}", "\u{3}", "\u{4}", "\r12\u{3}", "\r\u{4}")
   with_acme(() => {
-    before = read_file(acme_file)
+    before = read_acme_file()
     session = start_on_terminal()
     session.type_text(keys)
-    expect session.wait_for_exit(5s) == 0 and read_file(acme_file) == before
+    expect session.wait_for_exit(5s) == 0 and read_acme_file() == before
   })
 }
 
@@ -1095,13 +1093,6 @@ const leftovers: List<Int> = [1, 2, 3, 4, 7, 500, 501, 9_999_997, 9_999_998, 9_9
 // Next numbers to set, both used and unused.
 const starts: List<Int> = [1, 3, 5, 501, 502, 9_999_999]
 
-// Returns the number before the one that it sets.
-fn set_start(prefix: Str, start: Start) -> Int {
-  number = "{prefix}{starts[start].zero_pad(7)}"
-  expect set_next(number) == "Acme's numbers carry on from {number}."
-  starts[start] - 1
-}
-
 test "sessions agree with a plain list of used numbers" (visits: Visits) with scenarios {
   prefixes = ["12345678", "00000042"]
   on_new_machine(() => {
@@ -1114,7 +1105,10 @@ test "sessions agree with a plain list of used numbers" (visits: Visits) with sc
       who = if visit.is_second_originator { 1 } else { 0 }
       prefix = prefixes[who]
       day = if visit.is_second_day { 8 } else { 7 }
-      if visit.set_before is some(start) { latest[who] = set_start(prefix, start) }
+      if visit.set_before is some(start) {
+        set_for_acme("{prefix}{starts[start].zero_pad(7)}")
+        latest[who] = starts[start] - 1
+      }
 
       unused = leftovers.filter(number => not used.has((who, day, number)))
       in_turn = unused.filter(n => n > latest[who]) + unused.filter(n => n <= latest[who])
@@ -1139,7 +1133,11 @@ test "sessions agree with a plain list of used numbers" (visits: Visits) with sc
       }
 
       if visit.verdict is :unanswered {
-        if visit.set_while_reserved is some(start) { latest[who] = set_start(prefix, start) }
+        if visit.set_while_reserved is some(start) {
+          set_for_acme("{prefix}{starts[start].zero_pad(7)}")
+          latest[who] = starts[start] - 1
+        }
+
         expect numbers_in(run_session("{prefix}\nsent\n", day: 9).stdout, prefix) == batch
       }
     }
@@ -1202,10 +1200,10 @@ test "numbers that an earlier version recorded are listed before the kept batche
         123456780000251 to 123456780000290
     """
   on_new_machine(() => {
-    write_file(acme_file, state_with_no_batches)
+    write_acme_file(state_with_no_batches)
     expect listed()
       == expected.replace("290 numbers", "250 numbers").replace("Batch 1", "Still reserved")
-    expect read_file(acme_file) == state_with_no_batches
+    expect read_acme_file() == state_with_no_batches
     _ = record_reserved()
     expect listed() == expected
   })
@@ -1213,7 +1211,7 @@ test "numbers that an earlier version recorded are listed before the kept batche
 
 fn lose_acme_after_sending() {
   _ = run_session("12345678\n250\ny\nadd\n87654321\nBolt\n87654321\n2\ny\n")
-  io.rename(acme_path, "elsewhere.json")
+  io.rename(acme_file, "elsewhere.json")
 }
 
 test "an originator that can't be read is in every day's list" (is_damaged: Bool) with scenarios {
@@ -1226,7 +1224,7 @@ test "an originator that can't be read is in every day's list" (is_damaged: Bool
     """
   with_acme(() => {
     lose_acme_after_sending()
-    if is_damaged { write_file(acme_file, kept_state.replace("b.ach", "a.ach")) }
+    if is_damaged { write_acme_file(kept_state.replace("b.ach", "a.ach")) }
     expect listed() == expected
     expect listed("2027-01-08") == "Batches settling on 2027-01-08:\n{acme_unreadable}"
   })
@@ -1316,11 +1314,11 @@ test "another session's open batch is found and listed as reserved" with scenari
 
 test "an earlier version's numbers are found, and its file is left as it is" with scenarios {
   on_new_machine(() => {
-    write_file(acme_file, state_with_no_batches)
+    write_acme_file(state_with_no_batches)
     expect days_of("123456780000100") == ["2027-01-07: sent before batches were kept"]
     expect days_of("123456780000290") == ["2027-01-07: entry 40 of 40 in the reserved batch"]
     expect days_of("123456780000000") == ["It isn't sent or reserved."]
-    expect read_file(acme_file) == state_with_no_batches
+    expect read_acme_file() == state_with_no_batches
   })
 }
 
@@ -1351,10 +1349,10 @@ test "on a terminal, a clerk gives a reference, finds a number and lists a day" 
 
 test "whatever fails, finding and listing change nothing that's saved" with scenarios {
   on_new_machine(() => {
-    write_file(acme_file, state_with_no_batches)
+    write_acme_file(state_with_no_batches)
     _ = simulate(() => run_session("find\n123456780000290\n000000420000001\n\nlist\n\n"))
     expect io.list_names("data") == ["12345678"] and io.list_names(acme_folder).size == 1
-    expect read_file(acme_file) == state_with_no_batches
+    expect read_acme_file() == state_with_no_batches
   })
 }
 
@@ -1438,7 +1436,7 @@ fn expected_find(seen: [Seen], number: Int) -> Text {
 test "find and list agree with what the clerks were shown" (orders: Orders, leaves_last: Bool)
     with scenarios {
   on_new_machine(() => {
-    write_file(acme_file, nearly_used_up("12345678"))
+    write_acme_file(nearly_used_up("12345678"))
     var seen = List<Seen>()
     for at, order in orders {
       day = if order.is_second_day { 8 } else { 7 }
@@ -1490,7 +1488,7 @@ test "numbers carry on from the one that's set, and those passed over aren't sen
     output = run_session("12345678\n250 as payroll.ach\ny\n").stdout
     expect output.contains("Acme has 9,999,999 numbers left for 2027-01-07.")
     expect runs_in(output) == ["123456780004500 to 123456780004749"]
-    expect abandon(1) == ["123456780004750"]
+    expect runs_in(reply_to("1")) == ["123456780004750"]
 
     expect days_of("123456780004499") == ["It isn't sent or reserved."]
     expect days_of("123456780004500") == ["2027-01-07: entry 1 of 250 in batch 1, as payroll.ach"]
@@ -1502,9 +1500,9 @@ test "a batch wraps from the number that's set, and abandoning it keeps the sett
     with scenarios {
   with_acme(() => {
     set_for_acme("123456789999998")
-    expect abandon(5)
+    expect runs_in(reply_to("5"))
       == ["123456789999998 to 123456789999999", "123456780000001 to 123456780000003"]
-    expect abandon(1) == ["123456789999998"]
+    expect runs_in(reply_to("1")) == ["123456789999998"]
   })
 }
 
@@ -1561,11 +1559,11 @@ test "the next number isn't set while the file is missing or damaged" with scena
   replacement: Text? = each(none, "", saved_state.replace("12345678", "87654321"))
   with_acme(() => {
     _ = send(250)
-    io.rename(acme_path, "elsewhere.json")
-    if replacement is some(text) { write_file(acme_file, text) }
-    expect set_next("123456780004500") == acme_unreadable and read_file(acme_file) == replacement
+    io.rename(acme_file, "elsewhere.json")
+    if replacement is some(text) { write_acme_file(text) }
+    expect set_next("123456780004500") == acme_unreadable and read_acme_file() == replacement
 
-    io.rename("elsewhere.json", acme_path)
+    io.rename("elsewhere.json", acme_file)
     expect send(1) == ["123456780000251"]
   })
 }
@@ -1574,7 +1572,7 @@ test "a next number that can't be saved is an error, and not an unreadable file"
   with_acme(() => {
     set_disk_fault(:full)
     result = run_session("next\n123456780004500\nquit\n")
-    expect result.exit_code == 1 and result.stderr.contains(acme_file)
+    expect result.exit_code == 1 and result.stderr.contains(acme_file.display())
     expect result.stdout.ends_with(next_question)
   })
 }
@@ -1611,7 +1609,7 @@ test "an earlier batch keeps its numbers, and settling it keeps the setting" wit
 
 test "a saved reservation keeps its numbers, and a saved setting follows it" with scenarios {
   with_acme(() => {
-    write_file(acme_file, saved_state.replace(`"counter":8`, `"counter":8,"next_counter":4500`))
+    write_acme_file(saved_state.replace(`"counter":8`, `"counter":8,"next_counter":4500`))
     expect record_reserved() == ["123456780000008", "123456780000002 to 123456780000003"]
     expect send(1, day: 8) == ["123456780004500"]
   })

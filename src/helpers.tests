@@ -149,7 +149,7 @@ pub fn send_for_acme_and_bolt() {
   _ = run_session("add\n00000042\nBolt\n00000042\n1 as payroll.ach\ny\nadd\n87654321\nCole\n")
 }
 
-// ---- Saved files
+// ---- Acme's file
 
 pub const acme_folder: Path = "data/12345678"
 pub const acme_file: Path = "data/12345678/originator.json"
@@ -160,15 +160,26 @@ pub fn write_acme_file(contents: Str) { write_file(acme_file.display(), contents
 
 pub fn remove_acme_file() { remove_file(acme_file.display()) }
 
-pub const saved_state = `{"prefix":"12345678","name":"Acme","counter":8,`
+// ---- Files as earlier versions saved them
+//
+// These are written out by hand, so that a change to today's encoder can't change them too. Their
+// formats are numbered as in saved/:
+//   1. The counter, a reserved batch, and each day's unused numbers.
+//   2. That, with references and kept batches.
+//   3. That, with a next number that waits for a reserved batch. This is today's format.
+
+// The reserved batch starts at 8, and then wraps to 2 and 3.
+pub const format_1_with_gaps = `{"prefix":"12345678","name":"Acme","counter":8,`
   + `"reserved":{"day":"2027-01-07","size":3},`
   + `"unused":{"2027-01-07":{"runs":[{"first":2,"last":4},{"first":7,"last":8}]}}}`
 
-pub const state_with_no_batches = `{"prefix":"12345678","name":"Acme","counter":251,`
+// 250 numbers have been sent, and the next 40 are reserved.
+pub const format_1_after_sending = `{"prefix":"12345678","name":"Acme","counter":251,`
   + `"reserved":{"day":"2027-01-07","size":40},`
   + `"unused":{"2027-01-07":{"runs":[{"first":251,"last":9999999}]}}}`
 
-pub fn nearly_used_up(prefix: Str) -> Text {
+// The 7th and the 8th each have ten numbers left.
+pub fn format_1_nearly_used_up(prefix: Str) -> Text {
   runs = [(1, 4), (7, 7), (500, 501), (9_999_997, 9_999_999)].map(
     ((first, last)) => "\{\"first\":{first},\"last\":{last}}"
   )
@@ -179,14 +190,15 @@ pub fn nearly_used_up(prefix: Str) -> Text {
     + "\{\"2027-01-07\":{day},\"2027-01-08\":{day}}}"
 }
 
-pub const kept_state = `{"prefix":"12345678","name":"Acme","counter":9,`
+// a.ach and b.ach have been sent, and c.ach is reserved.
+pub const format_2_with_batches = `{"prefix":"12345678","name":"Acme","counter":9,`
   + `"reserved":{"day":"2027-01-07","size":1,"reference":"c.ach"},`
   + `"unused":{"2027-01-07":{"runs":[{"first":9,"last":9999999}]}},`
   + `"kept":{"2027-01-07":[{"runs":[{"first":3,"last":5}],"reference":"a.ach"},`
   + `{"runs":[{"first":6,"last":8}],"reference":"b.ach"}]}}`
 
-// As an earlier version saved it, when references had to be exactly the same to match.
-pub const state_with_matches = `{"prefix":"12345678","name":"Acme","counter":3,`
+// Three spellings of one reference, from when only one that was exactly the same was refused.
+pub const format_2_with_matches = `{"prefix":"12345678","name":"Acme","counter":3,`
   + `"reserved":{"day":"2027-01-07","size":1,"reference":`
   + "\"caf\u{e9}.ach\u{200b}\"},"
   + `"unused":{"2027-01-07":{"runs":[{"first":3,"last":9999999}]}},`

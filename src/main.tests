@@ -10,11 +10,11 @@ import server/scenarios {
 }
 import ./helpers {
   acme_file, acme_folder, acme_unreadable, add_acme, already_added, answer, arguments, between,
-  days_of, earlier_batch, find_question, found_for, kept_state, leave_reserved, listed,
-  nearly_used_up, next_question, numbers_in, on_new_machine, read_acme_file, record_reserved,
-  remove_acme_file, reply_to, run_session, runs_in, saved_state, send, send_for_acme_and_bolt,
-  set_for_acme, set_next, size_question, state_with_matches, state_with_no_batches, with_acme,
-  write_acme_file,
+  days_of, earlier_batch, find_question, format_1_after_sending, format_1_nearly_used_up,
+  format_1_with_gaps, format_2_with_batches, format_2_with_matches, found_for, leave_reserved,
+  listed, next_question, numbers_in, on_new_machine, read_acme_file, record_reserved,
+  remove_acme_file, reply_to, run_session, runs_in, send, send_for_acme_and_bolt, set_for_acme,
+  set_next, size_question, with_acme, write_acme_file,
 }
 
 test "an originator that's added is in the next session's menu" with scenarios {
@@ -302,7 +302,7 @@ test "an earlier version's matching references are kept, and the first is named"
         123456780000003
     """
   on_new_machine(() => {
-    write_acme_file(state_with_matches)
+    write_acme_file(format_2_with_matches)
     expect record_reserved() == ["123456780000003"]
     expect listed() == expected
     expect reply_to("1 as cafe\u{301}.ach") == repeat_refusal("cafe\u{301}.ach", 1)
@@ -587,7 +587,7 @@ test "a batch isn't recorded if its numbers couldn't be shown" with scenarios {
 // A reserved batch's numbers are worked out from the file, so later versions have to agree on them.
 test "a saved reservation keeps its numbers" with scenarios {
   with_acme(() => {
-    write_acme_file(saved_state)
+    write_acme_file(format_1_with_gaps)
     expect record_reserved() == ["123456780000008", "123456780000002 to 123456780000003"]
   })
 }
@@ -611,16 +611,16 @@ test "an odd name or day is saved, and read back by the next session" with scena
 test "a damaged file issues nothing, and is left as it is" with scenarios {
   damaged = each(
     "",
-    "{saved_state[..60]}",
-    saved_state.replace(`"first":7`, `"first":4`),
-    saved_state.replace(`"first":7`, `"first":9`),
-    saved_state.replace(`"size":3`, `"size":6`),
-    saved_state.replace(`"counter":8`, `"counter":10000000`),
-    saved_state.replace("12345678", "87654321"),
-    saved_state.replace("unused", "unusex"),
-    saved_state.replace("reserved", "reservex"),
-    saved_state.replace(`"counter":8`, `"counter":8,"next_counter":0`),
-    saved_state.replace(`"reserved":{"day":"2027-01-07","size":3}`, `"next_counter":2`),
+    "{format_1_with_gaps[..60]}",
+    format_1_with_gaps.replace(`"first":7`, `"first":4`),
+    format_1_with_gaps.replace(`"first":7`, `"first":9`),
+    format_1_with_gaps.replace(`"size":3`, `"size":6`),
+    format_1_with_gaps.replace(`"counter":8`, `"counter":10000000`),
+    format_1_with_gaps.replace("12345678", "87654321"),
+    format_1_with_gaps.replace("unused", "unusex"),
+    format_1_with_gaps.replace("reserved", "reservex"),
+    format_1_with_gaps.replace(`"counter":8`, `"counter":8,"next_counter":0`),
+    format_1_with_gaps.replace(`"reserved":{"day":"2027-01-07","size":3}`, `"next_counter":2`),
   )
   with_acme(() => {
     write_acme_file(damaged)
@@ -643,10 +643,10 @@ test "a file whose kept batches contradict it is damaged" with scenarios {
     ("a.ach", " "),
   )
   with_acme(() => {
-    write_acme_file(kept_state)
+    write_acme_file(format_2_with_batches)
     expect record_reserved() == ["123456780000009"]
 
-    damaged = kept_state.replace(good, bad)
+    damaged = format_2_with_batches.replace(good, bad)
     write_acme_file(damaged)
     result = run_session("12345678\nsent\n")
     expect result.exit_code == 1 and result.stderr.contains("originator.json is damaged")
@@ -833,7 +833,7 @@ test "a session never saves over a file that it hasn't seen" with scenarios {
     ("12345678\n3\n", "[y/n]", "y\n"),
     ("12345678\n3\n", "[y/n]", "n\n"),
   )
-  replacement: Text? = each(saved_state, nearly_used_up("12345678"), "", none)
+  replacement: Text? = each(format_1_with_gaps, format_1_nearly_used_up("12345678"), "", none)
   with_acme(() => {
     session = start_command(arguments())
     answer(session, typed, question)
@@ -1097,7 +1097,7 @@ test "sessions agree with a plain list of used numbers" (visits: Visits) with sc
   prefixes = ["12345678", "00000042"]
   on_new_machine(() => {
     for prefix in prefixes {
-      write_file("data/{prefix}/originator.json", nearly_used_up(prefix))
+      write_file("data/{prefix}/originator.json", format_1_nearly_used_up(prefix))
     }
 
     var used = List<(Int, Int, Int)>(), latest = [499, 499]
@@ -1200,10 +1200,10 @@ test "numbers that an earlier version recorded are listed before the kept batche
         123456780000251 to 123456780000290
     """
   on_new_machine(() => {
-    write_acme_file(state_with_no_batches)
+    write_acme_file(format_1_after_sending)
     expect listed()
       == expected.replace("290 numbers", "250 numbers").replace("Batch 1", "Still reserved")
-    expect read_acme_file() == state_with_no_batches
+    expect read_acme_file() == format_1_after_sending
     _ = record_reserved()
     expect listed() == expected
   })
@@ -1224,7 +1224,10 @@ test "an originator that can't be read is in every day's list" (is_damaged: Bool
     """
   with_acme(() => {
     lose_acme_after_sending()
-    if is_damaged { write_acme_file(kept_state.replace("b.ach", "a.ach")) }
+    if is_damaged {
+      write_acme_file(format_2_with_batches.replace("b.ach", "a.ach"))
+    }
+
     expect listed() == expected
     expect listed("2027-01-08") == "Batches settling on 2027-01-08:\n{acme_unreadable}"
   })
@@ -1314,11 +1317,11 @@ test "another session's open batch is found and listed as reserved" with scenari
 
 test "an earlier version's numbers are found, and its file is left as it is" with scenarios {
   on_new_machine(() => {
-    write_acme_file(state_with_no_batches)
+    write_acme_file(format_1_after_sending)
     expect days_of("123456780000100") == ["2027-01-07: sent before batches were kept"]
     expect days_of("123456780000290") == ["2027-01-07: entry 40 of 40 in the reserved batch"]
     expect days_of("123456780000000") == ["It isn't sent or reserved."]
-    expect read_acme_file() == state_with_no_batches
+    expect read_acme_file() == format_1_after_sending
   })
 }
 
@@ -1349,10 +1352,10 @@ test "on a terminal, a clerk gives a reference, finds a number and lists a day" 
 
 test "whatever fails, finding and listing change nothing that's saved" with scenarios {
   on_new_machine(() => {
-    write_acme_file(state_with_no_batches)
+    write_acme_file(format_1_after_sending)
     _ = simulate(() => run_session("find\n123456780000290\n000000420000001\n\nlist\n\n"))
     expect io.list_names("data") == ["12345678"] and io.list_names(acme_folder).size == 1
-    expect read_acme_file() == state_with_no_batches
+    expect read_acme_file() == format_1_after_sending
   })
 }
 
@@ -1436,7 +1439,7 @@ fn expected_find(seen: [Seen], number: Int) -> Text {
 test "find and list agree with what the clerks were shown" (orders: Orders, leaves_last: Bool)
     with scenarios {
   on_new_machine(() => {
-    write_acme_file(nearly_used_up("12345678"))
+    write_acme_file(format_1_nearly_used_up("12345678"))
     var seen = List<Seen>()
     for at, order in orders {
       day = if order.is_second_day { 8 } else { 7 }
@@ -1556,7 +1559,7 @@ test "the next number isn't set while another session has the originator" with s
 }
 
 test "the next number isn't set while the file is missing or damaged" with scenarios {
-  replacement: Text? = each(none, "", saved_state.replace("12345678", "87654321"))
+  replacement: Text? = each(none, "", format_1_with_gaps.replace("12345678", "87654321"))
   with_acme(() => {
     _ = send(250)
     io.rename(acme_file, "elsewhere.json")
@@ -1609,7 +1612,7 @@ test "an earlier batch keeps its numbers, and settling it keeps the setting" wit
 
 test "a saved reservation keeps its numbers, and a saved setting follows it" with scenarios {
   with_acme(() => {
-    write_acme_file(saved_state.replace(`"counter":8`, `"counter":8,"next_counter":4500`))
+    write_acme_file(format_1_with_gaps.replace(`"counter":8`, `"counter":8,"next_counter":4500`))
     expect record_reserved() == ["123456780000008", "123456780000002 to 123456780000003"]
     expect send(1, day: 8) == ["123456780004500"]
   })

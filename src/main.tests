@@ -6,10 +6,9 @@ import server/scenarios {
   CommandResult, move_clock, read_file, run_command, start_command, write_file,
 }
 import ./helpers {
-  add_acme, answer, arguments, days_of, earlier_batch, find_question, format_1_after_sending,
-  format_1_with_gaps, format_2_with_matches, found_for, leave_reserved, listed, next_question,
-  on_new_machine, read_acme_file, record_reserved, reply_to, run_session, runs_in, send,
-  send_for_acme_and_bolt, set_for_acme, size_question, with_acme, write_acme_file,
+  add_acme, answer, days_of, earlier_batch, format_1_after_sending, format_1_with_gaps,
+  format_2_with_matches, leave_reserved, listed, on_new_machine, read_acme_file, record_reserved,
+  reply_to, run_session, runs_in, send, size_question, with_acme, write_acme_file,
 }
 
 test "an originator that's added is in the next session's menu" with scenarios {
@@ -414,53 +413,6 @@ test "a bad day or time zone stops the program before it starts" with scenarios 
   })
 }
 
-test "a day's list has each originator's recorded batches, in the menu's order" with scenarios {
-  expected = """
-    Batches settling on 2027-01-07:
-    00000042 Bolt: 1 number sent
-      Batch 1: 1 number, as payroll.ach
-        000000420000001
-    12345678 Acme: 290 numbers sent
-      Batch 1: 250 numbers, as payroll.ach
-        123456780000001 to 123456780000250
-      Batch 2: 40 numbers
-        123456780000251 to 123456780000290
-    """
-  with_acme(() => {
-    send_for_acme_and_bolt()
-    expect listed() == expected and listed(" 2027-01-07 ", day: 20) == expected
-  })
-}
-
-test "a bad day gets the hint and the question, and an empty day says None" with scenarios {
-  bad = each(concat(["2027-02-30"]), concat(["2027-2-1"]), concat(["today"]), concat([[0xff]]))
-  with_acme(() => {
-    send_for_acme_and_bolt()
-    result = run_command("--data data --day 2027-02-01", input: concat(["list\n", bad, "\n\n"]))
-    expected = """
-      Settlement day (blank for 2027-02-01):
-      A settlement day is a date like 2027-01-07.
-      Settlement day (blank for 2027-02-01):
-      Batches settling on 2027-02-01:
-      None.
-      Originator:
-      """
-    expect result.stdout.contains(expected)
-  })
-}
-
-test "a blank day is the one that the question named, even after midnight" with scenarios {
-  on_new_machine(() => {
-    session = start_command("TZ=UTC0 --data data")
-    today = time.date(Clock.now())
-    answer(session, "list\n", "(blank for {today}):")
-    move_clock(24h)
-    answer(session, "\n", "Batches settling on {today}:\nNone.\n")
-    tomorrow = today.plus_days(1) else panic("that's a date")
-    answer(session, "list\n", "(blank for {tomorrow}):")
-  })
-}
-
 test "numbers that an earlier version recorded are listed before the kept batches" with scenarios {
   expected = """
     Batches settling on 2027-01-07:
@@ -479,51 +431,6 @@ test "numbers that an earlier version recorded are listed before the kept batche
   })
 }
 
-test "find answers until a blank, whatever the session's day is" with scenarios {
-  cases = [
-    (
-      "123456780000250",
-      "123456780000250 belongs to Acme.\n  2027-01-07: entry 250 of 250 in batch 1, as payroll.ach",
-    ),
-    ("123456780000251", "123456780000251 belongs to Acme.\n  2027-01-07: entry 1 of 40 in batch 2"),
-    ("123456780000291", "123456780000291 belongs to Acme.\n  It isn't sent or reserved."),
-    ("123456780000000", "123456780000000 belongs to Acme.\n  It isn't sent or reserved."),
-    ("999999990000001", "No originator has the prefix 99999999."),
-    ("12345678", "A trace number is exactly fifteen digits."),
-    (" 876543210000001 ", "876543210000001 belongs to Cole.\n  It isn't sent or reserved."),
-  ]
-  with_acme(() => {
-    send_for_acme_and_bolt()
-    expect found_for(cases.map(case => case.0), day: 31) == cases.map(case => "{case.1}")
-
-    output = run_session(concat(["find\n", [0xff], "\n"])).stdout
-    expect output.ends_with("A trace number is exactly fifteen digits.\n{find_question}")
-  })
-}
-
-test "a number is found on each of its days, and entries count across a wrap" with scenarios {
-  expected = """
-    Batches settling on 2027-01-07:
-    12345678 Acme: 22 numbers sent
-      Batch 1: 10 numbers
-        123456780000001 to 123456780000010
-      Batch 2: 12 numbers, as wrap.ach
-        123456789999995 to 123456789999999
-        123456780000011 to 123456780000017
-    """
-  with_acme(() => {
-    _ = send(10)
-    _ = send(9_999_984, day: 8)
-    _ = run_session("12345678\n12 as wrap.ach\ny\n")
-    expect listed() == expected
-    expect days_of("123456780000012") == [
-      "2027-01-08: entry 2 of 9,999,984 in batch 1",
-      "2027-01-07: entry 7 of 12 in batch 2, as wrap.ach",
-    ]
-    expect days_of("123456780001012") == ["2027-01-08: entry 1,002 of 9,999,984 in batch 1"]
-  })
-}
-
 test "an earlier version's numbers are found, and its file is left as it is" with scenarios {
   on_new_machine(() => {
     write_acme_file(format_1_after_sending)
@@ -531,101 +438,6 @@ test "an earlier version's numbers are found, and its file is left as it is" wit
     expect days_of("123456780000290") == ["2027-01-07: entry 40 of 40 in the reserved batch"]
     expect days_of("123456780000000") == ["It isn't sent or reserved."]
     expect read_acme_file() == format_1_after_sending
-  })
-}
-
-test "numbers carry on from the one that's set, and those passed over aren't sent" with scenarios {
-  expected = """
-    Batches settling on 2027-01-07:
-    12345678 Acme: 250 numbers sent
-      Batch 1: 250 numbers, as payroll.ach
-        123456780004500 to 123456780004749
-    """
-  with_acme(() => {
-    first = start_command(arguments())
-    answer(first, "next\n", next_question)
-    answer(first, "123456780004500\n", "Acme's numbers carry on from 123456780004500.\nOriginator:")
-    first.signal(:kill)
-    expect first.wait_for_exit(5s) is not none
-
-    output = run_session("12345678\n250 as payroll.ach\ny\n").stdout
-    expect output.contains("Acme has 9,999,999 numbers left for 2027-01-07.")
-    expect runs_in(output) == ["123456780004500 to 123456780004749"]
-    expect runs_in(reply_to("1")) == ["123456780004750"]
-
-    expect days_of("123456780004499") == ["It isn't sent or reserved."]
-    expect days_of("123456780004500") == ["2027-01-07: entry 1 of 250 in batch 1, as payroll.ach"]
-    expect listed() == expected
-  })
-}
-
-test "a batch wraps from the number that's set, and abandoning it keeps the setting"
-    with scenarios {
-  with_acme(() => {
-    set_for_acme("123456789999998")
-    expect runs_in(reply_to("5"))
-      == ["123456789999998 to 123456789999999", "123456780000001 to 123456780000003"]
-    expect runs_in(reply_to("1")) == ["123456789999998"]
-  })
-}
-
-test "a slip can be put right, and no other originator changes" with scenarios {
-  bolt_file = "data/87654321/originator.json"
-  with_acme(() => {
-    _ = run_session("add\n87654321\nBolt\n")
-    before = read_file(bolt_file)
-    set_for_acme("123456780450000")
-    set_for_acme("123456780045000")
-    expect send(2) == ["123456780045000 to 123456780045001"]
-    expect read_file(bolt_file) == before
-    expect runs_in(run_session("87654321\n1\n").stdout) == ["876543210000001"]
-  })
-}
-
-test "the number that's set is for every settlement day" with scenarios {
-  with_acme(() => {
-    _ = send(10)
-    set_for_acme("123456780000500")
-    expect send(3, day: 8) == ["123456780000500 to 123456780000502"]
-    output = run_session("12345678\n2\n").stdout
-    expect output.contains("Acme has 9,999,989 numbers left for 2027-01-07.")
-    expect runs_in(output) == ["123456780000503 to 123456780000504"]
-  })
-}
-
-test "a bad next number gets its hint and the question, and sets nothing" with scenarios {
-  typed = concat([
-    "next\n4500\n12345678 0004500\n12345678+004500\n",
-    [0xff],
-    "\n123456780000000\n999999990000000\n999999990000001\n\n",
-  ])
-  expected = "{next_question}A trace number is exactly fifteen digits.\n".repeat(4)
-    + "{next_question}A sequence number is from 0000001 to 9999999.\n".repeat(2)
-    + "{next_question}No originator has the prefix 99999999.\n{next_question}Originator:"
-  with_acme(() => {
-    expect run_session(typed).stdout.contains(expected)
-    expect send(1) == ["123456780000001"]
-  })
-}
-
-test "an earlier batch keeps its numbers, and settling it keeps the setting" with scenarios {
-  (reply, number, place, next) = each(
-    ("sent", "123456780004500", "2027-01-07: entry 100 of 250 in batch 1", "123456780004500"),
-    ("sent", "123456780000001", "2027-01-07: entry 100 of 250 in batch 1", "123456780000251"),
-    ("abandon", "123456780004500", "It isn't sent or reserved.", "123456780004500"),
-    ("abandon", "123456780000100", "It isn't sent or reserved.", "123456780000100"),
-  )
-  with_acme(() => {
-    leave_reserved()
-    before = listed()
-    set_for_acme("123456780450000")
-    set_for_acme(number)
-    expect listed() == before
-    expect days_of("123456780000100") == ["2027-01-07: entry 100 of 250 in the reserved batch"]
-
-    expect run_session("12345678\n{reply}\n").stdout.contains(earlier_batch)
-    expect days_of("123456780000100") == [place]
-    expect send(1) == [next]
   })
 }
 

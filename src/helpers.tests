@@ -77,6 +77,10 @@ pub fn reply_to(request: Str) -> Text {
   between(run_batch(request, "n", day: 7), size_question, "\nOriginator:")
 }
 
+pub fn repeat_refusal(reference: Str, batch: Int) -> Text {
+  "Refused: {reference} is already batch {batch} of 2027-01-07. None were issued."
+}
+
 pub fn leave_reserved() { expect run_session("12345678\n250\n").exit_code == 1 }
 
 pub const earlier_batch = """

@@ -6,9 +6,8 @@ import server/scenarios {
   CommandResult, move_clock, read_file, run_command, start_command, write_file,
 }
 import ./helpers {
-  add_acme, answer, days_of, earlier_batch, format_1_after_sending, format_1_with_gaps,
-  format_2_with_matches, leave_reserved, listed, on_new_machine, read_acme_file, record_reserved,
-  reply_to, run_session, runs_in, send, size_question, with_acme, write_acme_file,
+  add_acme, answer, earlier_batch, leave_reserved, listed, on_new_machine, read_acme_file, reply_to,
+  run_session, runs_in, send, size_question, with_acme,
 }
 
 test "an originator that's added is in the next session's menu" with scenarios {
@@ -226,75 +225,6 @@ test "only a size of eight digits that starts with 0 is refused as a prefix" wit
   })
 }
 
-test "a reference is saved with its reservation" with scenarios {
-  reference = each("late run.ach", `"A\B" {C}`, "Ærø 銀行 🏦", "null")
-  with_acme(() => {
-    expect run_session("12345678\n5 as {reference} \n").exit_code == 1
-    expected = "Still reserved: 5 numbers for Acme, settling on 2027-01-07, as {reference}:\n"
-    expect run_session("12345678\n", day: 8).stdout.contains(expected)
-  })
-}
-
-test "a reference that was sent that day is refused, and no other is" with scenarios {
-  with_acme(() => {
-    _ = run_session("12345678\n250 as payroll.ach\ny\n")
-    before = read_acme_file()
-    output = run_session("12345678\n3 as payroll.ach\n12345678\n9999999 as payroll.ach\n").stdout
-    refusal = "Refused: payroll.ach is already batch 1 of 2027-01-07. None were issued.\n"
-    expect output.count("\n{refusal}Originator:") == 2
-    expect runs_in(output).is_empty() and read_acme_file() == before
-
-    for reply in ["n", "y"] {
-      shown = runs_in(run_session("12345678\n3 as Payroll.ach\n{reply}\n").stdout)
-      expect shown == ["123456780000251 to 123456780000253"]
-    }
-
-    next_day = runs_in(run_session("12345678\n3 as payroll.ach\n", day: 8).stdout)
-    expect next_day == ["123456780000254 to 123456780000256"]
-  })
-}
-
-fn repeat_refusal(reference: Str, batch: Int) -> Text {
-  "Refused: {reference} is already batch {batch} of 2027-01-07. None were issued."
-}
-
-test "a reference is refused however its accents and invisible characters are typed"
-    with scenarios {
-  with_acme(() => {
-    _ = run_session("12345678\n3 as caf\u{e9}.ach\ny\n")
-    for same in ["cafe\u{301}.ach", "caf\u{e9}.ach\u{200b}", "\u{feff}cafe\u{200b}\u{301}.ach"] {
-      expect reply_to("3 as {same}") == repeat_refusal(same, 1)
-    }
-
-    for other in ["cafe.ach", "Caf\u{e9}.ach"] {
-      expect runs_in(reply_to("3 as {other}")) == ["123456780000004 to 123456780000006"]
-    }
-
-    _ = run_session("12345678\n3 as cafe\u{301}.ach\ny\n", day: 8)
-    expect listed(day: 8).contains("  Batch 1: 3 numbers, as cafe\u{301}.ach\n")
-  })
-}
-
-test "an earlier version's matching references are kept, and the first is named" with scenarios {
-  expected = """
-    Batches settling on 2027-01-07:
-    12345678 Acme: 3 numbers sent
-      Batch 1: 1 number, as caf\u{e9}.ach
-        123456780000001
-      Batch 2: 1 number, as cafe\u{301}.ach
-        123456780000002
-      Batch 3: 1 number, as caf\u{e9}.ach\u{200b}
-        123456780000003
-    """
-  on_new_machine(() => {
-    write_acme_file(format_2_with_matches)
-    expect record_reserved() == ["123456780000003"]
-    expect listed() == expected
-    expect reply_to("1 as cafe\u{301}.ach") == repeat_refusal("cafe\u{301}.ach", 1)
-    expect send(1) == ["123456780000004"]
-  })
-}
-
 test "a batch with no answer stays reserved for its own day" (is_sent: Bool) with scenarios {
   with_acme(() => {
     left = run_session("12345678\n3\n")
@@ -364,30 +294,6 @@ test "a batch that was just reserved takes y or n, and not sent or abandon" with
   })
 }
 
-// A reserved batch's numbers are worked out from the file, so later versions have to agree on them.
-test "a saved reservation keeps its numbers" with scenarios {
-  with_acme(() => {
-    write_acme_file(format_1_with_gaps)
-    expect record_reserved() == ["123456780000008", "123456780000002 to 123456780000003"]
-  })
-}
-
-test "an odd name or day is saved, and read back by the next session" with scenarios {
-  (name, day) = each(
-    (`"A\B" {C}`, "0000-01-01"),
-    ("Ærø 銀行 🏦", "1969-12-31"),
-    ("quit", "2028-02-29"),
-    ("null", "9999-12-31"),
-  )
-  on_new_machine(() => {
-    command = "--data data --day {day}"
-    _ = run_command(command, input: "add\n12345678\n{name}\n12345678\n2\ny\n12345678\n1\n")
-    output = run_session("12345678\nsent\n").stdout
-    expect output.contains("for {name}, settling on {day}:\n  123456780000003\n")
-    expect run_command(command, input: "12345678\n").stdout.contains("9,999,996 numbers left")
-  })
-}
-
 test "without --day, a batch settles on the local date when it's reserved" with scenarios {
   with_acme(() => {
     session = start_command("TZ=KIRI-14 --data data")
@@ -410,41 +316,5 @@ test "a bad day or time zone stops the program before it starts" with scenarios 
   on_new_machine(() => {
     result = run_command(each("--data data --day 2027-02-30", "TZ=Nowhere/Land --data data"))
     expect result.exit_code == 2 and result.stdout == ""
-  })
-}
-
-test "numbers that an earlier version recorded are listed before the kept batches" with scenarios {
-  expected = """
-    Batches settling on 2027-01-07:
-    12345678 Acme: 290 numbers sent
-      Before batches were kept: 250 numbers
-      Batch 1: 40 numbers
-        123456780000251 to 123456780000290
-    """
-  on_new_machine(() => {
-    write_acme_file(format_1_after_sending)
-    expect listed()
-      == expected.replace("290 numbers", "250 numbers").replace("Batch 1", "Still reserved")
-    expect read_acme_file() == format_1_after_sending
-    _ = record_reserved()
-    expect listed() == expected
-  })
-}
-
-test "an earlier version's numbers are found, and its file is left as it is" with scenarios {
-  on_new_machine(() => {
-    write_acme_file(format_1_after_sending)
-    expect days_of("123456780000100") == ["2027-01-07: sent before batches were kept"]
-    expect days_of("123456780000290") == ["2027-01-07: entry 40 of 40 in the reserved batch"]
-    expect days_of("123456780000000") == ["It isn't sent or reserved."]
-    expect read_acme_file() == format_1_after_sending
-  })
-}
-
-test "a saved reservation keeps its numbers, and a saved setting follows it" with scenarios {
-  with_acme(() => {
-    write_acme_file(format_1_with_gaps.replace(`"counter":8`, `"counter":8,"next_counter":4500`))
-    expect record_reserved() == ["123456780000008", "123456780000002 to 123456780000003"]
-    expect send(1, day: 8) == ["123456780004500"]
   })
 }

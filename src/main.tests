@@ -1,65 +1,7 @@
-// These tests run the real main on a simulated machine.
-import file_details
+// The command line and the settings: where the data is kept, and which day it is.
 import io
 import server/scenarios { CommandResult, read_file, run_command, write_file }
-import ./helpers { add_acme, on_new_machine, read_acme_file, run_session, runs_in, with_acme }
-
-test "an originator that's added is in the next session's menu" with scenarios {
-  with_acme(() => {
-    expected = """
-      Originator:
-        12345678  Acme
-        add       Add an originator
-        find      Find a trace number
-        list      List a day's batches
-        next      Set the next trace number
-        quit      Close the program
-      Your choice:
-
-      """
-    expect run_session("quit\n") == CommandResult { stdout: expected }
-  })
-}
-
-test "the menu leaves out whatever else is in the data folder" with scenarios {
-  with_acme(() => {
-    menu = run_session("quit\n")
-    for stray in ["notes.txt", "backup/originator.json", "00000042", "0000004/notes.txt"] {
-      write_file("data/{stray}", "x")
-    }
-
-    file_details.make_symlink("notes.txt", "data/00000043")
-    file_details.make_symlink("gone", "data/0000005")
-    expect run_session("quit\n") == menu
-  })
-}
-
-test "a bad choice, prefix or name is asked for again" with scenarios {
-  on_new_machine(() => {
-    typed = concat(["7\n ADD \n1234567\n../../xy\n00000001\na\tb\n", [0xff], "\n Café \r\n"])
-    output = run_session(typed).stdout
-    expect output.count("Type the first word") == 1
-    expect output.count("A prefix is exactly eight digits.") == 2
-    expect output.count("A name can't have control characters.") == 1
-    expect output.count("That isn't UTF-8 text.") == 1
-    expect output.contains("Added Café, with the prefix 00000001.\n")
-  })
-}
-
-test "a blank answer goes back, and adds nothing" with scenarios {
-  on_new_machine(() => {
-    expect run_session("add\n\nadd\n12345678\n\n").stdout.count("Originator:") == 3
-    expect read_acme_file() is none
-  })
-}
-
-test "a prefix can't be added twice" with scenarios {
-  with_acme(() => {
-    before = read_acme_file()
-    expect run_session("add\n12345678\nOther\n").stdout.contains("Not added")
-    expect read_acme_file() == before
-  })
-}
+import ./helpers { add_acme, on_new_machine, runs_in }
 
 test "the state is under the home folder, unless another is named" with scenarios {
   on_new_machine(() => {

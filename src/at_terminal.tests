@@ -125,6 +125,24 @@ test "on a terminal, a reserved batch is shown, and the usual keys still work" w
   })
 }
 
+test "on a terminal, each reserved batch has a note until it's settled" with scenarios {
+  acme_note = "Note: 12345678  Acme (batch reserved)\n"
+  bolt_note = "Note: 87654321  Bolt (batch reserved)\n"
+  with_acme(() => {
+    expect run_session("add\n87654321\nBolt\n87654321\n2\n").exit_code == 1
+    expect run_session("12345678\n3\n").exit_code == 1
+
+    session = start_on_terminal()
+    expect screen(session).starts_with("{acme_note}{bolt_note}Originator:")
+    press(session, "Bolt\r", "Type sent to record")
+    press(
+      session,
+      "abandon\r",
+      "Abandoned the batch, and released 2 numbers.\n{acme_note}Originator:",
+    )
+  })
+}
+
 // Names and searches are made of the same few words, so that several lines often match.
 table Word | text: Str {
   acme     | "Acme"

@@ -2,8 +2,8 @@
 import time
 import server/scenarios { move_clock, run_command, start_command }
 import ./helpers {
-  answer, earlier_batch, leave_reserved, listed, read_acme_file, reply_to, run_session, runs_in,
-  send, size_question, with_acme,
+  answer, arguments, days_of, earlier_batch, leave_reserved, listed, read_acme_file,
+  record_reserved, repeat_refusal, reply_to, run_session, runs_in, send, size_question, with_acme,
 }
 
 // ---- A new batch
@@ -77,6 +77,21 @@ test "without --day, a batch settles on the local date when it's reserved" with 
   })
 }
 
+test "without --day, a reference that was sent before midnight is accepted after it"
+    with scenarios {
+  with_acme(() => {
+    last_minute = time.parse("2027-01-07T23:59:00Z") else panic("that's a time")
+    move_clock(last_minute - Clock.now())
+    session = start_command("TZ=UTC0 --data data")
+    answer(session, "12345678\n3 as p.ach\ny\n12345678\n", "9,999,996 numbers left for 2027-01-07.")
+
+    move_clock(2m)
+    answer(session, "3 as p.ach\n", "2027-01-08, as p.ach:\n  123456780000004 to 123456780000006\n")
+    answer(session, "y\n", "Recorded 3 numbers")
+    expect days_of("123456780000004") == ["2027-01-08: entry 1 of 3 in batch 1, as p.ach"]
+  })
+}
+
 // ---- Bad answers and refusals
 
 test "a size that isn't a count is asked for again" with scenarios {
@@ -136,6 +151,17 @@ test "only a size of eight digits that starts with 0 is refused as a prefix" wit
   })
 }
 
+test "a batch is refused as a prefix first, then for its reference, and then for its size"
+    with scenarios {
+  with_acme(() => {
+    _ = run_session("12345678\n9999999 as p.ach\ny\n")
+    expect reply_to("01100001 as p.ach") == prefix_refusal("01100001")
+    expect reply_to("87654321 as p.ach") == repeat_refusal("p.ach", 1)
+    expect reply_to("1 as q.ach")
+      == "Refused: that's more than the 0 numbers left for 2027-01-07. None were issued."
+  })
+}
+
 // ---- A batch that an earlier session left
 
 test "a batch with no answer stays reserved for its own day" (is_sent: Bool) with scenarios {
@@ -148,6 +174,21 @@ test "a batch with no answer stays reserved for its own day" (is_sent: Bool) wit
     expect output.contains("Acme (batch reserved)") and output.contains("settling on 2027-01-07")
     expect runs_in(output) == ["123456780000001 to 123456780000003"]
     expect send(9_999_997).is_empty() == is_sent
+  })
+}
+
+test "with plain lines, Ctrl-C's signal ends a session silently, and its batch stays reserved"
+    with scenarios {
+  with_acme(() => {
+    session = start_command(arguments())
+    answer(session, "12345678\n3\n", "[y/n]")
+    session.signal(:int)
+    expect session.wait_for_exit(5s) == 130
+    expect session.stdout().ends_with("[y/n]\n") and session.stderr() == ""
+
+    expect run_session("quit\n").stdout.contains("\n  12345678  Acme (batch reserved)\n")
+    expect record_reserved() == ["123456780000001 to 123456780000003"]
+    expect send(1) == ["123456780000004"]
   })
 }
 

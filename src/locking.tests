@@ -1,13 +1,16 @@
 // Several sessions at once, and files that change while a session is working on them.
+import io
 import tasks
 import server/scenarios { start_command }
 import ./helpers {
-  add_acme, answer, arguments, days_of, format_1_nearly_used_up, format_1_with_gaps, listed,
-  on_new_machine, read_acme_file, remove_acme_file, run_session, runs_in, send, set_next, with_acme,
-  write_acme_file,
+  acme_file, acme_unreadable, add_acme, answer, arguments, days_of, format_1_nearly_used_up,
+  format_1_with_gaps, listed, on_new_machine, read_acme_file, remove_acme_file, run_session,
+  runs_in, send, set_next, with_acme, write_acme_file,
 }
 
 // ---- Holding an originator
+
+const acme_in_use = "Another session is working on 12345678. Try again when it has finished."
 
 test "a second clerk can't touch an open batch, but can serve another originator" with scenarios {
   with_acme(() => {
@@ -42,9 +45,25 @@ test "the next number isn't set while another session has the originator" with s
   with_acme(() => {
     first = start_command(arguments())
     answer(first, "12345678\n", "Batch size")
-    expect set_next("123456780004500")
-      == "Another session is working on 12345678. Try again when it has finished."
+    expect set_next("123456780004500") == acme_in_use
     answer(first, "1\n", "\n  123456780000001\n")
+  })
+}
+
+test "an originator that's held is in use, even if its file can't be read either" with scenarios {
+  with_acme(() => {
+    first = start_command(arguments())
+    answer(first, "12345678\n", "Batch size")
+    io.rename(acme_file, "elsewhere.json")
+
+    expect set_next("123456780004500") == acme_in_use
+    picked = run_session("12345678\n")
+    expect picked.stdout.contains("\n{acme_in_use}\nOriginator:") and picked.exit_code == 0
+
+    answer(first, "\n", "Your choice:")
+    expect set_next("123456780004500") == acme_unreadable
+    io.rename("elsewhere.json", acme_file)
+    expect send(1) == ["123456780000001"]
   })
 }
 

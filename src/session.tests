@@ -1,7 +1,10 @@
 // The menu, and adding an originator.
 import file_details
-import server/scenarios { CommandResult, write_file }
-import ./helpers { on_new_machine, read_acme_file, run_session, with_acme }
+import io
+import server/scenarios { CommandResult, read_file, write_file }
+import ./helpers {
+  add_acme, found_for, listed, on_new_machine, read_acme_file, run_session, send, with_acme,
+}
 
 test "an originator that's added is in the next session's menu" with scenarios {
   with_acme(() => {
@@ -57,5 +60,36 @@ test "a prefix can't be added twice" with scenarios {
     before = read_acme_file()
     expect run_session("add\n12345678\nOther\n").stdout.contains("Not added")
     expect read_acme_file() == before
+  })
+}
+
+test "what's left of an add that was cut short isn't an originator, and is cleared away"
+    with scenarios {
+  on_new_machine(() => {
+    write_file(
+      "data/.adding-12345678/originator.json",
+      `{"prefix":"12345678","name":"Old","counter":500,"unused":{}}`,
+    )
+    expect run_session("quit\n").stdout.starts_with("Originator:\n  add ")
+    expect found_for(["123456780000001"]) == ["No originator has the prefix 12345678."]
+    expect listed() == "Batches settling on 2027-01-07:\nNone."
+
+    output = run_session("{add_acme}12345678\n1\ny\n").stdout
+    expect output.contains("for Acme, settling on 2027-01-07:\n  123456780000001\n")
+    expect io.list_names("data") == ["12345678"]
+  })
+}
+
+test "a plain file with a prefix for its name isn't an originator, and is never replaced"
+    with scenarios {
+  with_acme(() => {
+    write_file("data/00000042", "x")
+    expect found_for(["000000420000001"]) == ["No originator has the prefix 00000042."]
+
+    result = run_session("add\n00000042\nBolt\n")
+    expect result.exit_code == 1 and result.stderr.contains("data/00000042")
+    expect result.stderr.contains("it already exists") and read_file("data/00000042") == "x"
+    expect run_session("quit\n").stdout.starts_with("Originator:\n  12345678  Acme\n  add ")
+    expect send(1) == ["123456780000001"]
   })
 }

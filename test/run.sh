@@ -1,17 +1,47 @@
 #!/bin/sh
-# Runs the built program, $PROGRAM, at full size and on a real disk. It starts in an empty folder.
+# Runs the built program, $PROGRAM, at full size and on a real disk. Each check starts in a folder of
+# its own, where Acme has just been added, so none depends on another.
 set -eu
 
-# Runs a session on a day of January 2027, with the given lines as its input.
-session() {
-  day=$1
+# Runs a command, which has to end with the given exit code. Its output goes to `out` and `err`.
+expect_exit() {
+  expected=$1
   shift
-  printf '%s\n' "$@" | "$PROGRAM" --data data --day "2027-01-$day" > out
+  code=0
+  "$@" > out 2> err || code=$?
+  [ "$code" = "$expected" ] || fail "expected exit code $expected, but got $code: $(cat out err)"
 }
 
-expect_text() {
-  grep -qF -- "$2" "$1" || { echo "expected '$2' in $1, but got: $(cat "$1")"; exit 1; }
+# Runs the program on a day of January 2027, with the given lines as its input.
+run_on() {
+  day=$1
+  shift
+  printf '%s\n' "$@" | "$PROGRAM" --data data --day "2027-01-$day"
 }
+
+session() { expect_exit 0 run_on "$@"; }
+
+failed_session() { expect_exit 1 run_on "$@"; }
+
+# Starts a session that stays open, as process $clerk. It reads descriptor 3, and prints to `first`.
+open_session() {
+  mkfifo keys
+  : > first
+  "$PROGRAM" --data data --day "2027-01-$1" < keys > first 2> first_err &
+  clerk=$!
+  exec 3> keys
+}
+
+fail() {
+  echo "$check: $1"
+  exit 1
+}
+
+expect_text() { grep -qF -- "$2" "$1" || fail "expected '$2' in $1, but got: $(cat "$1")"; }
+
+expect_no_text() { if grep -qF -- "$2" "$1"; then fail "didn't expect '$2' in $1: $(cat "$1")"; fi; }
+
+expect_no_file() { [ ! -e "$1" ] || fail "didn't expect $1 to be made"; }
 
 wait_for_text() {
   for _ in $(seq 300); do
@@ -21,107 +51,126 @@ wait_for_text() {
   expect_text "$1" "$2"
 }
 
-# The largest batch wraps, and leaves nothing for that day.
-session 06 add 12345678 Acme 12345678 5 y
-session 07 12345678 10000000 12345678 9999999 y
-expect_text out "Refused: that's more than the 9,999,999 numbers left"
-expect_text out '123456780000006 to 123456789999999'
-expect_text out '123456780000001 to 123456780000005'
-session 07 12345678 1
-expect_text out "Refused: that's more than the 0 numbers left"
+# The largest batch wraps, and leaves nothing for that day, but the next day carries on from it.
+largest_batch() {
+  session 06 12345678 5 y
+  session 07 12345678 10000000 12345678 9999999 y
+  expect_text out "Refused: that's more than the 9,999,999 numbers left"
+  expect_text out '123456780000006 to 123456789999999'
+  expect_text out '123456780000001 to 123456780000005'
+  session 07 12345678 1
+  expect_text out "Refused: that's more than the 0 numbers left"
+  session 08 12345678 2 y
+  expect_text out '123456780000006 to 123456780000007'
+}
 
 # A session with an open batch keeps others out. Killing it frees the lock, but not the numbers.
-mkfifo keys
-: > first
-"$PROGRAM" --data data --day 2027-01-08 < keys > first &
-clerk=$!
-exec 3> keys
-printf '12345678\n2\n' >&3
-wait_for_text first '[y/n]'
-session 08 12345678
-expect_text out 'Another session is working on 12345678'
-kill -KILL "$clerk"
-wait "$clerk" 2> /dev/null || true
-exec 3>&-
-code=0
-session 08 12345678 40 y quit 2> err || code=$?
-[ "$code" = 1 ]
-expect_text out 'Still reserved: 2 numbers'
-session 08 12345678 sent 12345678 1 y
-expect_text out '123456780000006 to 123456780000007'
-expect_text out '  123456780000008'
+killed_session() {
+  open_session 07
+  printf '12345678\n2\n' >&3
+  wait_for_text first '[y/n]'
+  session 07 12345678
+  expect_text out 'Another session is working on 12345678'
+
+  kill -KILL "$clerk"
+  wait "$clerk" 2> /dev/null || true
+  failed_session 07 12345678 40 y quit
+  expect_text out 'Still reserved: 2 numbers'
+  session 07 12345678 sent 12345678 1 y
+  expect_text out '123456780000001 to 123456780000002'
+  expect_text out '  123456780000003'
+}
 
 # The data is moved to a copy under an open session, whose lock stays behind on the old folder.
-: > first
-"$PROGRAM" --data data --day 2027-01-08 < keys > first 2> err &
-clerk=$!
-exec 3> keys
-printf '12345678\n' >&3
-wait_for_text first 'Batch size'
-mv data moved
-cp -R moved data
-session 08 12345678 5 y
-expect_text out '123456780000009 to 123456780000013'
-printf '2\ny\n' >&3
-exec 3>&-
-code=0
-wait "$clerk" || code=$?
-if grep -F 123456780000009 first; then echo 'that number was issued twice'; exit 1; fi
-[ "$code" = 1 ]
-session 08 12345678 1 y
-expect_text out '  123456780000014'
+moved_data() {
+  open_session 07
+  printf '12345678\n' >&3
+  wait_for_text first 'Batch size'
+  mv data moved
+  cp -R moved data
+  session 07 12345678 5 y
+  expect_text out '123456780000001 to 123456780000005'
+
+  printf '2\ny\n' >&3
+  exec 3>&-
+  expect_exit 1 wait "$clerk"
+  expect_no_text first 123456780000001
+  session 07 12345678 1 y
+  expect_text out '  123456780000006'
+}
 
 # An originator whose folder can't be entered, here a link to elsewhere, holds up no other.
-mkdir elsewhere
-ln -s ../elsewhere data/00000042
-session 08 12345678 1 y
-expect_text out "00000042  (its file can't be read)"
-expect_text out '  123456780000015'
+link_out_of_the_data() {
+  mkdir elsewhere
+  ln -s ../elsewhere data/00000042
+  session 07 12345678 1 y
+  expect_text out "00000042  (its file can't be read)"
+  expect_text out '  123456780000001'
+}
 
 # An originator whose link leads nowhere is still listed, and carries on once the link is mended.
-session 08 add 00000043 Cole 00000043 5 y
-mv data/00000043 data/cole2
-ln -s cole data/00000043
-code=0
-session 08 list '' add 00000043 Cole 00000043 1 y 2> err || code=$?
-[ "$code" = 1 ]
-expect_text out "00000043: its file can't be read."
-expect_text out 'Not added'
-expect_text err 'data/00000043'
-[ ! -e data/cole ]
-mv data/cole2 data/cole
-session 08 00000043 1 y
-expect_text out '  000000430000006'
+link_to_nowhere() {
+  session 07 12345678 5 y
+  mv data/12345678 data/acme2
+  ln -s acme data/12345678
+  failed_session 07 list '' add 12345678 Acme 12345678 1 y
+  expect_text out "12345678: its file can't be read."
+  expect_text out 'Not added'
+  expect_text err 'data/12345678'
+  expect_no_file data/acme
+
+  mv data/acme2 data/acme
+  session 07 12345678 1 y
+  expect_text out '  123456780000006'
+}
 
 # An originator whose file is gone can't be added again, and carries on once it's back.
-mv data/12345678/originator.json kept
-code=0
-session 08 add 12345678 Acme 12345678 1 y 2> err || code=$?
-[ "$code" = 1 ]
-expect_text out 'Not added'
-expect_text err 'data/12345678/originator.json is missing'
-mv kept data/12345678/originator.json
-session 08 12345678 1 y
-expect_text out '  123456780000016'
+missing_file() {
+  session 07 12345678 5 y
+  mv data/12345678/originator.json kept
+  failed_session 07 add 12345678 Acme 12345678 1 y
+  expect_text out 'Not added'
+  expect_text err 'data/12345678/originator.json is missing'
+
+  mv kept data/12345678/originator.json
+  session 07 12345678 1 y
+  expect_text out '  123456780000006'
+}
 
 # A `~` that no shell has expanded mustn't give each working folder its own counters.
-for place in here there; do
-  mkdir "$place"
-  printf '%s\n' add 12345678 Acme 12345678 1 y > "$place/input"
-  code=0
-  (cd "$place" && XDG_DATA_HOME='~/.local/share' "$PROGRAM" < input > out 2> err) || code=$?
-  if grep -F 123456780000001 "$place/out"; then echo "$place has its own counters"; exit 1; fi
-  [ "$code" = 2 ]
-
-  code=0
-  (cd "$place" && "$PROGRAM" --data=~/traces < input > out 2> err) || code=$?
-  if [ -e "$place/~" ]; then echo "$place has a folder named ~"; exit 1; fi
-  [ "$code" = 2 ]
-done
+unexpanded_tilde() {
+  for place in here there; do
+    mkdir "$place"
+    cd "$place"
+    printf '%s\n' add 12345678 Acme 12345678 1 y > input
+    expect_exit 2 env XDG_DATA_HOME='~/.local/share' "$PROGRAM" < input
+    expect_no_text out 123456780000001
+    expect_exit 2 "$PROGRAM" --data=~/traces < input
+    expect_no_file './~'
+    cd ..
+  done
+}
 
 # A data folder that can't be made is an error.
-: > file
-code=0
-"$PROGRAM" --data file < /dev/null 2> err || code=$?
-[ "$code" = 1 ]
-expect_text err 'trace-numbers: "file"'
+file_as_data_folder() {
+  : > file
+  expect_exit 1 "$PROGRAM" --data file < /dev/null
+  expect_text err 'trace-numbers: "file"'
+}
+
+run_check() (
+  check=$1
+  mkdir "$check"
+  cd "$check"
+  session 07 add 12345678 Acme
+  "$check"
+)
+
+run_check largest_batch
+run_check killed_session
+run_check moved_data
+run_check link_out_of_the_data
+run_check link_to_nowhere
+run_check missing_file
+run_check unexpanded_tilde
+run_check file_as_data_folder

@@ -3,8 +3,9 @@ import io
 import time { Date }
 import ./clerk { tell }
 import ./history { times_kept }
-import ./originator { Originator, Reference }
+import ./originator { Originator }
 import ./pool { Run, Sequence, is_at, times_in, total }
+import ./reference { Reference }
 import ./store { Store }
 import ./trace_number
 import ./wording { as_reference, number_hint, ordinal, unknown_prefix, unreadable }

@@ -1,7 +1,6 @@
 // The batches that an originator has recorded for one settlement day, in the order recorded.
-import unicode
-import ./originator { Reference }
 import ./pool { Run, Sequence, times_in }
+import ./reference { Reference, match_key }
 
 // The runs are those that the clerk was shown, in the same order.
 pub data SentBatch { runs: List<Run>, reference: Reference? = none } where not runs.is_empty()
@@ -58,17 +57,6 @@ pub fn has_repeated_reference(batches: [SentBatch]) -> Bool {
 
   references = batches.filter_map(sent => sent.reference)
   Set.of(references).size < references.size
-}
-
-// Two references match if they have the same key. Invisible characters are dropped first, since one
-// may be keeping a letter and its accent apart.
-fn match_key(reference: Str) -> Text {
-  var visible = ""
-  for char in reference.chars {
-    if not unicode.is_default_ignorable(char) { visible.push_char(char) }
-  }
-
-  unicode.nfc(visible)
 }
 
 pub spec fn SentBatch.matches(self, reference: Str) -> Bool {

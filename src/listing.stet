@@ -2,8 +2,9 @@
 import io
 import time { Date }
 import ./clerk { tell }
-import ./originator { Originator, Reference }
+import ./originator { Originator }
 import ./pool { Run }
+import ./reference { Reference }
 import ./store { Store }
 import ./trace_number { Prefix, run_text }
 import ./wording { as_reference, numbers, ordinal, unreadable }

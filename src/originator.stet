@@ -3,16 +3,11 @@ import json { Json }
 import time { Date }
 import ./history { SentBatch, shares_no_number, shares_no_reference }
 import ./pool { BatchSize, Pool, Run, Sequence, is_in_turn, last_sequence, steps, times_in, total }
+import ./printable { is_printable }
+import ./reference { Reference }
 import ./trace_number { Prefix }
 
-pub type Name = Text where is_name(it), "must be printable text that isn't blank"
-
-pub fn is_name(text: Str) -> Bool {
-  not text.is_blank() and not text.chars.any(char => char.is_unsafe_to_print())
-}
-
-// What the clerk calls a batch, such as the name of its file.
-pub type Reference = Text where is_name(it), "must be printable text that isn't blank"
+pub type Name = Text where is_printable(it), "must be printable text that isn't blank"
 
 // A batch that has been reserved, and not yet recorded or released.
 pub data Batch { day: Date, size: BatchSize, reference: Reference? = none }

@@ -164,8 +164,3 @@ test "a reserved batch keeps its numbers, and the last number set outlasts it" (
   expect sender.send(8, 2) == [(4, 5)]
   expect sender.send(8, 1) == [(6, 6)]
 }
-
-test "a name can't be blank, or act on the terminal" {
-  expect is_name("Café Müller & Co")
-  expect not is_name(each("", "  ", "a\nb", "\u{1b}[2J"))
-}

@@ -1,8 +1,8 @@
 // What a clerk types to ask for a batch: a size, like 250, or a size and a reference, like 250 as
 // payroll.ach.
 import unicode
-import ./originator { Reference }
 import ./pool { BatchSize }
+import ./reference { Reference }
 import ./trace_number { Prefix, is_prefix }
 
 pub data Request { size: BatchSize, reference: Reference? }

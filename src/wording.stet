@@ -1,5 +1,5 @@
 // The phrases that more than one of the menu's choices print.
-import ./originator { Reference }
+import ./reference { Reference }
 import ./trace_number { Prefix }
 
 pub const number_hint = "A trace number is exactly fifteen digits."

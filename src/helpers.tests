@@ -166,8 +166,8 @@ pub fn remove_acme_file() { remove_file(acme_file.display()) }
 
 // ---- Files as earlier versions saved them
 //
-// These are written out by hand, so that a change to today's encoder can't change them too. Their
-// formats are numbered as in saved/:
+// These are written out by hand, so that a change to today's encoder can't change them too. There
+// have been three formats:
 //   1. The counter, a reserved batch, and each day's unused numbers.
 //   2. That, with references and kept batches.
 //   3. That, with a next number that waits for a reserved batch. This is today's format.

@@ -15,7 +15,7 @@ pub spec fn shares_no_number(batches: [SentBatch], unused: [Run]) -> Bool {
   every number: Sequence { times_kept(batches, number) + times_in(unused, number) <= 1 }
 }
 
-pub spec fn shares_no_reference(batches: [SentBatch]) -> Bool {
+pub spec fn shares_no_exact_reference(batches: [SentBatch]) -> Bool {
   every later in 0..batches.size {
     every earlier in 0..later {
       batches[later].reference is none or batches[later].reference != batches[earlier].reference
@@ -52,24 +52,25 @@ proof fn neighbors_show_overlap(runs: [Run]) {
   }
 }
 
-pub fn has_repeated_reference(batches: [SentBatch]) -> Bool {
-  claim result == not shares_no_reference(batches)
+// For a saved file, whose references only have to differ byte for byte.
+pub fn repeats_exact_reference(batches: [SentBatch]) -> Bool {
+  claim result == not shares_no_exact_reference(batches)
 
   references = batches.filter_map(sent => sent.reference)
   Set.of(references).size < references.size
 }
 
-pub spec fn SentBatch.matches(self, reference: Str) -> Bool {
+pub spec fn SentBatch.has_matching_reference(self, reference: Str) -> Bool {
   @reference is some(own) and match_key(own) == match_key(reference)
 }
 
-// Returns the index of the earliest batch whose reference matches this one.
-pub fn find_match(batches: [SentBatch], reference: Reference) -> Size? {
-  claim (result is none) == batches.all(sent => not sent.matches(reference))
+// For a new batch. Returns the index of the earliest sent one whose reference matches.
+pub fn find_matching_reference(batches: [SentBatch], reference: Reference) -> Size? {
+  claim (result is none) == batches.all(sent => not sent.has_matching_reference(reference))
   claim if result is some(at) {
     at < batches.size
-      and batches[at].matches(reference)
-      and batches[..at].all(sent => not sent.matches(reference))
+      and batches[at].has_matching_reference(reference)
+      and batches[..at].all(sent => not sent.has_matching_reference(reference))
   }
 
   key = match_key(reference)

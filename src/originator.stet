@@ -1,7 +1,7 @@
 // An originator's counter, what it has sent on each settlement day, and its reserved batch.
 import json { Json }
 import time { Date }
-import ./history { SentBatch, shares_no_number, shares_no_reference }
+import ./history { SentBatch, shares_no_exact_reference, shares_no_number }
 import ./pool { BatchSize, Pool, Run, Sequence, is_in_turn, last_sequence, steps, times_in, total }
 import ./printable { is_printable }
 import ./reference { Reference }
@@ -64,7 +64,8 @@ pub spec fn Originator.remembers(self, earlier: Originator) -> Bool {
 // References are compared exactly here, since earlier versions saved some that match.
 pub spec fn Originator.is_consistent(self) -> Bool {
   (if @reserved is some(batch) { not @has_exact_reference(batch) }) and every day: Date {
-    shares_no_number(@batches_on(day), @pool_on(day).runs) and shares_no_reference(@batches_on(day))
+    shares_no_number(@batches_on(day), @pool_on(day).runs)
+      and shares_no_exact_reference(@batches_on(day))
   }
 }
 
@@ -77,7 +78,7 @@ pub fn Originator.contradiction(self) -> Text? {
       return "a batch of {day} has a number that's unused, or that's kept twice"
     }
 
-    if history.has_repeated_reference(batches) { return "two batches of {day} share a reference" }
+    if history.repeats_exact_reference(batches) { return "two batches of {day} share a reference" }
   }
 
   if @reserved is some(batch)
@@ -140,35 +141,39 @@ pub fn Originator.batches_on(self, day: Date) -> [SentBatch] {
   if @kept.get(day) is some(batches) { batches } else { [] }
 }
 
-// Whether a sent batch of the same day has this one's reference, byte for byte.
+// Whether a sent batch of the same day has this one's reference, byte for byte. A file whose
+// reserved batch is like that is damaged.
 spec fn Originator.has_exact_reference(self, batch: Batch) -> Bool {
   batch.reference is not none
     and @batches_on(batch.day).any(sent => sent.reference == batch.reference)
 }
 
-// Whether a sent batch of the same day has a reference that matches this one's.
-pub spec fn Originator.has_sent(self, batch: Batch) -> Bool {
-  batch.reference is some(reference) and @batches_on(batch.day).any(sent => sent.matches(reference))
+// Whether a sent batch of the same day has a reference that matches this one's. A new batch is
+// then refused.
+pub spec fn Originator.has_matching_reference(self, batch: Batch) -> Bool {
+  batch.reference is some(reference)
+    and @batches_on(batch.day).any(sent => sent.has_matching_reference(reference))
 }
 
 // The batch is reserved, its reference matches no sent one, and everything else is as it was.
 pub spec fn Originator.is_reservation_of(self, earlier: Originator, batch: Batch) -> Bool {
   earlier.reserved is none
-    and not earlier.has_sent(batch)
+    and not earlier.has_matching_reference(batch)
     and @reserved == batch
     and identical(earlier, Originator { ..self, reserved: none })
 }
 
 pub fn Originator.reserve(edit self, batch: Batch) {
   proved require @reserved is none
-  claim (fails AlreadySent) == (old self).has_sent(batch)
-  claim fails == ((old self).has_sent(batch) or batch.size > (old self).left_on(batch.day))
+  claim (fails AlreadySent) == (old self).has_matching_reference(batch)
+  claim fails
+    == ((old self).has_matching_reference(batch) or batch.size > (old self).left_on(batch.day))
   claim if batch.size > 9_999_999 { fails }
   claim if fails { identical(self, old self) }
   claim if succeeds { @is_reservation_of(old self, batch) }
 
   if batch.reference is some(reference)
-      and history.find_match(@batches_on(batch.day), reference) is some(index) {
+      and history.find_matching_reference(@batches_on(batch.day), reference) is some(index) {
     fail AlreadySent { reference, index }
   }
 

@@ -310,7 +310,7 @@ pub fn Locked.reserve(take self, batch: Batch) -> Reservation {
   }
 
   claim if succeeds { is_saved(result.locked) and batch.size <= 9_999_999 }
-  claim if (old @originator).has_sent(batch) {
+  claim if (old @originator).has_matching_reference(batch) {
     fails AlreadySent and Locked.save never called
   } else if batch.size > (old @originator).left_on(batch.day) {
     fails TooLarge and Locked.save never called

@@ -10,6 +10,15 @@ import extra/prompt
 
 const utf8_hint = "That isn't UTF-8 text."
 
+// The subject is asked with a colon after it. A bad answer gets the hint, and the question again.
+pub data Question { subject: Text, hint: Text, if_not_text: NotText = :give_hint }
+
+// What an answer gets if it isn't UTF-8: the question's hint, or a line that says just that.
+pub type NotText = give_hint | say_so
+
+// What a parser fails with, to give a hint that's more to the point than the question's.
+pub data BadAnswer { hint: Text }
+
 // One line of a menu. The clerk can pick it by typing its key or, on a terminal, by searching its
 // key and label. A mark is for what comes and goes, and is shown but never searched.
 pub data Choice { key: Text, label: Text, mark: Text? = none }
@@ -23,8 +32,32 @@ fn Choice.marked_line(self) -> Text {
 // Fails if the line can't be written, so that nobody is asked about numbers that weren't shown.
 pub fn tell(line: Str) { io.write_stdout("{line}\n") }
 
-// Asks until `parse` accepts the answer. Returns none if the clerk gives a blank answer.
-pub fn ask_for<T: Owned>(subject: Str, hint: Str, parse: fn(Str) -> T?) -> T? {
+// Asks until `parse` accepts the answer. It rejects one by returning none or failing with
+// BadAnswer, and any other failure ends the question.
+pub fn ask_until<T: Owned, E>(question: Question, parse: fn(Str) -> T? fails E | BadAnswer) -> T {
+  claim if succeeds {
+    last ask returned answer and identical(some(result), parse(answer))
+  }
+
+  not_text_hint = match question.if_not_text {
+    :give_hint => question.hint
+    :say_so => utf8_hint
+  }
+
+  loop {
+    answer = ask("{question.subject}:", not_text_hint)
+    parsed = parse(answer) catch BadAnswer { hint } {
+      tell(hint)
+      continue
+    }
+
+    if take parsed is some(value) { return value }
+    tell(question.hint)
+  }
+}
+
+// Like ask_until, but offers the clerk a blank answer to go back, and then returns none.
+pub fn ask_for<T: Owned, E>(question: Question, parse: fn(Str) -> T? fails E | BadAnswer) -> T? {
   claim if succeeds {
     last ask returned answer
       and if answer.is_empty() {
@@ -34,13 +67,10 @@ pub fn ask_for<T: Owned>(subject: Str, hint: Str, parse: fn(Str) -> T?) -> T? {
       }
   }
 
-  question = "{subject} (blank to go back):"
-  loop {
-    answer = ask(question)
-    if answer.is_empty() { return none }
-    if parse(answer) is some(value) { return value }
-    tell(hint)
-  }
+  subject = "{question.subject} (blank to go back)"
+  ask_until<T?, E>(Question { ..question, subject }, answer => {
+    if answer.is_empty() { some(none) } else { some(some(try parse(answer))) }
+  })
 }
 
 // Returns the answer without the spaces around it. One that isn't text gets the hint.

@@ -3,7 +3,7 @@ import io
 import screen_io { Interrupted }
 import time { Date }
 import zone { Zone }
-import ./clerk { tell }
+import ./clerk { Question, tell }
 import ./originator { AlreadySent, Batch, Name, Originator, TooLarge }
 import ./pool { Run }
 import ./request { LooksLikePrefix, Mistake, Request }
@@ -11,7 +11,10 @@ import ./store { InUse, Locked, Reservation, Store }
 import ./trace_number { Prefix, run_text }
 import ./wording { as_reference, in_use, numbers, ordinal }
 
-const verdict_hint = "Type sent or abandon."
+const verdict_question = Question {
+  subject: "Type sent to record this batch, or abandon to release it",
+  hint: "Type sent or abandon.",
+}
 
 // Where the settlement day comes from.
 pub type Calendar = fixed(Date) | local(Zone)
@@ -131,14 +134,11 @@ spec fn was_shown(originator: Originator) -> Bool {
 
 // This takes no y or n, which may have been typed ahead or piped in for a new batch.
 fn ask_if_sent() -> Bool {
-  question = "Type sent to record this batch, or abandon to release it:"
-  loop {
-    match clerk.ask(question, not_text_hint: verdict_hint).lower_ascii() {
-      "sent" => return true
-      "abandon" => return false
-      else => tell(verdict_hint)
-    }
-  }
+  clerk.ask_until(verdict_question, typed => match typed.lower_ascii() {
+    "sent" => true
+    "abandon" => false
+    else => none
+  })
 }
 
 // Prints a heading, and then all of the batch's runs under its own prefix, and nothing else.

@@ -1,15 +1,13 @@
 // What happens when a clerk picks `list`: one day's batches are shown, for every originator.
 import io
 import time { Date }
-import ./clerk { tell }
+import ./clerk { Question, tell }
 import ./originator { Originator }
 import ./pool { Run }
 import ./reference { Reference }
 import ./store { Store }
 import ./trace_number { Prefix, run_text }
 import ./wording { as_reference, numbers, ordinal, unreadable }
-
-const day_hint = "A settlement day is a date like 2027-01-07."
 
 pub fn run(data: Store, session_day: Date) {
   claim never uses files except [files.read, io.sync_parent]
@@ -21,12 +19,12 @@ pub fn run(data: Store, session_day: Date) {
 }
 
 fn ask_for_day(default: Date) -> Date {
-  loop {
-    typed = clerk.ask("Settlement day (blank for {default}):", not_text_hint: day_hint)
-    if typed.is_empty() { return default }
-    if Date.parse(typed) is some(day) { return day }
-    tell(day_hint)
+  question = Question {
+    subject: "Settlement day (blank for {default})",
+    hint: "A settlement day is a date like 2027-01-07.",
   }
+
+  clerk.ask_until(question, typed => if typed.is_empty() { default } else { Date.parse(typed) })
 }
 
 fn section(data: Store, prefix: Prefix, day: Date) -> List<Text> {

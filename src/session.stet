@@ -1,5 +1,5 @@
 // A clerk's session: the menu of originators, and adding one.
-import ./clerk { Choice, tell }
+import ./clerk { Choice, Question, tell }
 import ./finding
 import ./issuing { Calendar }
 import ./listing
@@ -8,8 +8,17 @@ import ./originator { Name }
 import ./store { AlreadyAdded, Store }
 import ./trace_number { Prefix }
 
-const prefix_hint = "A prefix is exactly eight digits."
-const name_hint = "A name can't have control characters."
+const prefix_question = Question {
+  subject: "Routing prefix",
+  hint: "A prefix is exactly eight digits.",
+  if_not_text: :say_so,
+}
+
+const name_question = Question {
+  subject: "Name",
+  hint: "A name can't have control characters.",
+  if_not_text: :say_so,
+}
 
 // Whether the clerk's latest choice was the menu's line for this prefix.
 pub spec fn is_picked(prefix: Prefix) -> Bool {
@@ -69,8 +78,8 @@ fn choice_for(data: Store, prefix: Prefix) -> Choice {
 }
 
 fn add_originator(data: Store) {
-  prefix = clerk.ask_for("Routing prefix", prefix_hint, typed => Prefix.of(typed)) else return
-  name = clerk.ask_for("Name", name_hint, typed => Name.of(typed)) else return
+  prefix = clerk.ask_for(prefix_question, typed => Prefix.of(typed)) else return
+  name = clerk.ask_for(name_question, typed => Name.of(typed)) else return
 
   data.add(prefix, name) catch AlreadyAdded {} {
     return tell("Not added: there's already an originator with the prefix {prefix}.")

@@ -1,14 +1,16 @@
 // What happens when a clerk picks `find`: each trace number is looked for on every settlement day.
 import io
 import time { Date }
-import ./clerk { tell }
+import ./clerk { Question, tell }
 import ./history { times_kept }
 import ./originator { Originator }
 import ./pool { Run, Sequence, is_at, times_in, total }
 import ./reference { Reference }
 import ./store { Store }
-import ./trace_number
+import ./trace_number { TraceNumber }
 import ./wording { as_reference, number_hint, ordinal, unknown_prefix, unreadable }
+
+const question = Question { subject: "Trace number", hint: number_hint }
 
 // A number's index among its batch's numbers, and that batch's size and reference.
 data Entry { index: Int, size: Int, reference: Reference? }
@@ -19,25 +21,23 @@ type Place = reserved(Entry) | kept(batch_index: Size, Entry) | unkept
 pub fn run(data: Store) {
   claim never uses files except [files.read, io.sync_parent]
 
-  loop {
-    typed = clerk.ask("Trace number (blank to go back):", not_text_hint: number_hint)
-    if typed.is_empty() { return }
-    tell(answer_for(data, typed))
+  while clerk.ask_for(question, typed => trace_number.parse(typed)) is some(wanted) {
+    tell(answer_for(data, wanted))
   }
 }
 
-fn answer_for(data: Store, typed: Str) -> Text {
+fn answer_for(data: Store, wanted: TraceNumber) -> Text {
   // An originator that can't be read is never said to lack the number.
   claim if succeeds {
     every Store.inspect(_, prefix) failed _ { result == unreadable(prefix) }
   }
 
-  (prefix, ending) = trace_number.parse(typed) else return number_hint
+  TraceNumber { digits, prefix, ending } = wanted
   if not data.prefixes().has(prefix) { return unknown_prefix(prefix) }
   originator = data.inspect(prefix) catch _ { return unreadable(prefix) }
   found = if Sequence.of(ending) is some(number) { places(originator, number) } else { [] }
 
-  var answer = "{typed} belongs to {originator.name}."
+  var answer = "{digits} belongs to {originator.name}."
   for (day, place) in found { answer += "\n  {day}: {place.describe()}" }
   if found.is_empty() { answer += "\n  It isn't sent or reserved." }
   answer

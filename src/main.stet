@@ -57,9 +57,9 @@ spec fn was_typed(word: Str) -> Bool {
 // The next number is the one that was just typed, for the originator that has its prefix.
 claim before Locked.set_next(locked, next) {
   last clerk.ask returned typed
-    and trace_number.parse(typed) is some((prefix, ending))
-    and prefix == locked.originator.prefix
-    and ending == next
+    and trace_number.parse(typed) is some(number)
+    and number.prefix == locked.originator.prefix
+    and number.ending == next
 }
 
 // No save forgets a used number or a kept batch that was in the file that it replaces.
@@ -77,9 +77,9 @@ claim before Locked.save(saved) {
     or (last Locked.save(earlier) returned _ and saved.is_step_from(earlier))
     or (last Locked.save(earlier) returned _
       and last clerk.ask returned typed
-      and trace_number.parse(typed) is some((prefix, next))
-      and saved.originator.prefix == prefix
-      and saved.is_setting_from(earlier, next))
+      and trace_number.parse(typed) is some(number)
+      and saved.originator.prefix == number.prefix
+      and saved.is_setting_from(earlier, number.ending))
 }
 
 // However the data folder was named, a ~ that no shell has expanded is never taken for a folder.

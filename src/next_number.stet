@@ -1,39 +1,39 @@
 // What happens when a clerk picks `next`: an originator's numbers carry on from the one typed.
-import ./clerk { tell }
+import ./clerk { BadAnswer, Question, tell }
 import ./pool { Sequence }
 import ./store { Damaged, InUse, Locked, Missing, Store, Unreadable }
-import ./trace_number { Prefix }
+import ./trace_number { Prefix, TraceNumber }
 import ./wording { in_use, number_hint, unknown_prefix, unreadable }
 
+const question = Question { subject: "Next trace number", hint: number_hint }
+
+// The digits that were typed, and the originator and the sequence number that they name.
+data NextNumber { digits: Text, prefix: Prefix, next: Sequence }
+
 pub fn run(data: Store) {
-  loop {
-    typed = clerk.ask("Next trace number (blank to go back):", not_text_hint: number_hint)
-    if typed.is_empty() { return }
+  chosen = clerk.ask_for(question, typed => read_next_number(data, typed)) else return
+  tell(set(data, chosen))
+}
 
-    (prefix, ending) = trace_number.parse(typed) else {
-      tell(number_hint)
-      continue
-    }
-
-    next = Sequence.of(ending) else {
-      tell("A sequence number is from 0000001 to 9999999.")
-      continue
-    }
-
-    if data.prefixes().has(prefix) { return tell(set(data, prefix, next, typed)) }
-    tell(unknown_prefix(prefix))
-  }
+// Returns none unless the answer is a trace number.
+fn read_next_number(data: Store, typed: Str) -> NextNumber? {
+  TraceNumber { digits, prefix, ending } = try trace_number.parse(typed)
+  next = Sequence.of(ending)
+    else fail BadAnswer { hint: "A sequence number is from 0000001 to 9999999." }
+  if not data.prefixes().has(prefix) { fail BadAnswer { hint: unknown_prefix(prefix) } }
+  NextNumber { digits, prefix, next }
 }
 
 // Returns what to tell the clerk.
-fn set(data: Store, prefix: Prefix, next: Sequence, typed: Str) -> Text {
+fn set(data: Store, chosen: NextNumber) -> Text {
   // The clerk is either told why nothing was set, or the setting has been saved.
   claim if succeeds {
     Locked.set_next returned _
       or (Locked.set_next never called
-        and (result == in_use(prefix) or result == unreadable(prefix)))
+        and (result == in_use(chosen.prefix) or result == unreadable(chosen.prefix)))
   }
 
+  NextNumber { digits, prefix, next } = chosen
   locked = data.lock(prefix) catch e {
     return match e {
       InUse(_) => in_use(prefix)
@@ -44,5 +44,5 @@ fn set(data: Store, prefix: Prefix, next: Sequence, typed: Str) -> Text {
 
   name = locked.originator.name
   locked.set_next(next)
-  "{name}'s numbers carry on from {typed}."
+  "{name}'s numbers carry on from {digits}."
 }

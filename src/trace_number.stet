@@ -15,16 +15,23 @@ pub fn format(prefix: Prefix, sequence: Sequence) -> Text {
   "{prefix}{sequence.zero_pad(7)}"
 }
 
-// Returns the prefix and the last seven digits. Those may be 0000000, which is never issued.
-pub fn parse(text: Str) -> (Prefix, Int)? {
-  claim if result is some((prefix, ending)) {
+// Fifteen digits, and their two parts. The ending may be 0000000, which is never issued.
+pub data TraceNumber { digits: Text, prefix: Prefix, ending: Int }
+
+pub fn parse(text: Str) -> TraceNumber? {
+  claim if result is some(number) {
     text.size == 15
-      and text.bytes[..8] == prefix.bytes
-      and text.bytes[8..].parse_digits(10) == ending
+      and text == number.digits
+      and text.bytes[..8] == number.prefix.bytes
+      and text.bytes[8..].parse_digits(10) == number.ending
   }
 
   if text.size != 15 { return none }
-  (try Prefix.of(text.first_bytes(8)), try text.bytes[8..].parse_digits(10))
+  TraceNumber {
+    digits: text,
+    prefix: try Prefix.of(text.first_bytes(8)),
+    ending: try text.bytes[8..].parse_digits(10),
+  }
 }
 
 pub fn run_text(prefix: Prefix, part: Run) -> Text {
@@ -51,7 +58,8 @@ test "a prefix is exactly eight digits" {
 }
 
 test "a trace number is exactly fifteen digits" {
-  expect parse("011000010000012") == ("01100001", 12)
+  expect parse("011000010000012")
+    == TraceNumber { digits: "011000010000012", prefix: "01100001", ending: 12 }
   expect parse(each("12345678000001", "1234567800000001", "12345678+000001", "1234567é000001"))
     is none
 }

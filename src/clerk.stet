@@ -74,7 +74,7 @@ pub fn ask_for<T: Owned, E>(question: Question, parse: fn(Str) -> T? fails E | B
 }
 
 // Returns the answer without the spaces around it. One that isn't text gets the hint.
-pub fn ask(question: Str, not_text_hint: Str = utf8_hint) -> Text {
+fn ask(question: Str, not_text_hint: Str) -> Text {
   claim if succeeds {
     (last edit_line returned result) or (last read_answer returned result)
   }

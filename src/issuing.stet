@@ -6,7 +6,7 @@ import zone { Zone }
 import ./clerk { Question, tell }
 import ./originator { AlreadySent, Batch, Name, Originator, TooLarge }
 import ./pool { Run }
-import ./request { LooksLikePrefix, Mistake, Request }
+import ./request { LooksLikePrefix, Request }
 import ./store { InUse, Locked, Reservation, Store }
 import ./trace_number { Prefix, run_text }
 import ./wording { as_reference, in_use, numbers, ordinal }
@@ -60,7 +60,10 @@ fn issue_batch(take locked: Locked, calendar: Calendar) {
 
   day = calendar.day()
   tell("{locked.originator.name} has {numbers(locked.originator.left_on(day))} left for {day}.")
-  asked = ask_for_request() catch LooksLikePrefix { prefix } {
+  asked = clerk.ask_for(
+    request.question,
+    typed => request.parse(typed),
+  ) catch LooksLikePrefix { prefix } {
     return refuse("{prefix} looks like a routing prefix")
   }
 
@@ -82,18 +85,6 @@ fn issue_batch(take locked: Locked, calendar: Calendar) {
 }
 
 fn refuse(reason: Str) { tell("Refused: {reason}. None were issued.") }
-
-// Returns none if the clerk gives a blank answer.
-fn ask_for_request() -> Request? {
-  loop {
-    typed = clerk.ask("Batch size, like 250 or 250 as payroll.ach (blank to go back):")
-    if typed.is_empty() { return none }
-    return request.parse(typed) catch Mistake(mistake) {
-      tell(mistake.hint)
-      continue
-    }
-  }
-}
 
 // Shows a batch's numbers, and records or releases it as the clerk says.
 fn settle(take reservation: Reservation, origin: Origin) {

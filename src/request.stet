@@ -1,16 +1,20 @@
 // What a clerk types to ask for a batch: a size, like 250, or a size and a reference, like 250 as
 // payroll.ach.
 import unicode
+import ./clerk { BadAnswer, Question }
 import ./pool { BatchSize }
 import ./reference { Reference }
 import ./trace_number { Prefix, is_prefix }
 
 pub data Request { size: BatchSize, reference: Reference? }
 
-pub table Mistake | hint: Str {
-  bad_size        | "A batch size is a whole number from 1 to 9999999."
-  bad_reference   | "A reference can't be blank or have control characters."
+pub const question = Question {
+  subject: "Batch size, like 250 or 250 as payroll.ach",
+  hint: "A batch size is a whole number from 1 to 9999999.",
+  if_not_text: :say_so,
 }
+
+const bad_reference = BadAnswer { hint: "A reference can't be blank or have control characters." }
 
 // The answer may have been meant for the menu, so it isn't asked for again.
 pub data LooksLikePrefix { prefix: Prefix }
@@ -28,11 +32,14 @@ pub spec fn asks_for(typed: Str, size: Int, reference: Reference?) -> Bool {
     }
 }
 
-// Takes an answer with no spaces around it.
-pub fn parse(typed: Str) -> Request {
-  claim if succeeds { asks_for(typed, result.size, result.reference) }
+// Takes an answer with no spaces around it. Returns none unless it's a size, alone or followed by
+// the word "as".
+pub fn parse(typed: Str) -> Request? {
+  claim if succeeds and result is some(request) { asks_for(typed, request.size, request.reference) }
   claim (fails LooksLikePrefix) == (is_prefix(first_word(typed)) and typed.starts_with("0"))
-  claim if succeeds and is_prefix(first_word(typed)) { result.size > 9_999_999 }
+  claim if succeeds and result is some(request) and is_prefix(first_word(typed)) {
+    request.size > 9_999_999
+  }
 
   // Any other prefix is more than a day's numbers, so it's refused as too large.
   (digits, rest) = cut_word(typed)
@@ -40,12 +47,12 @@ pub fn parse(typed: Str) -> Request {
     fail LooksLikePrefix { prefix }
   }
 
-  size = parse_size(digits) else fail Mistake.bad_size
+  size = try parse_size(digits)
   if rest.is_empty() { return Request { size, reference: none } }
 
   (word, label) = cut_word(rest)
-  if word.lower_ascii() != "as" { fail Mistake.bad_size }
-  reference = Reference.of(label) else fail Mistake.bad_reference
+  if word.lower_ascii() != "as" { return none }
+  reference = Reference.of(label) else fail bad_reference
   Request { size, reference }
 }
 

@@ -10,12 +10,12 @@ test "a reference is the rest of the line after the word as" {
 
 test "a reference can't be blank, or act on the terminal" {
   typed = each("250 as", "250 AS \u{200b}", "250 as a\tb", "250 as \u{1b}[2J", "250 as x\u{7f}")
-  expect parse(typed) fails Mistake.bad_reference
+  expect parse(typed) fails BadAnswer { hint: bad_reference.hint }
 }
 
-test "any other mistake is about the size" {
+test "any other mistake is left to the question's own hint, which is about the size" {
   typed = each("250 x", "1 000", "0 as x", "0 as", "as x", "250as x", "250 asx", "+1 as x", "1,000")
-  expect parse(typed) fails Mistake.bad_size
+  expect parse(typed) is none
 }
 
 type SevenDigits = Int where 0 <= it <= 9_999_999
@@ -27,7 +27,5 @@ test "a prefix that starts with 0 isn't a size, whatever follows it" (ending: Se
 }
 
 test "a word that's nearly a prefix is a bad size" {
-  expect parse(
-    each("0110000x", "01100001x", "0110 0001", "0000000", "000000000")
-  ) fails Mistake.bad_size
+  expect parse(each("0110000x", "01100001x", "0110 0001", "0000000", "000000000")) is none
 }

@@ -47,7 +47,6 @@ pub fn serve(data: Store, prefix: Prefix, calendar: Calendar) {
 
 fn issue_batch(take locked: Locked, calendar: Calendar) {
   proved require locked.originator.reserved is none
-  claim before Locked.reserve(_, batch) { last Calendar.day(calendar) returned batch.day }
 
   // A size that was typed ends in a settled batch, unless it's refused or something fails.
   claim if succeeds {
@@ -58,33 +57,33 @@ fn issue_batch(take locked: Locked, calendar: Calendar) {
       or settle returned _
   }
 
-  day = calendar.day()
-  tell("{locked.originator.name} has {numbers(locked.originator.left_on(day))} left for {day}.")
-  asked = clerk.ask_for(
-    request.question,
-    typed => request.parse(typed),
-  ) catch LooksLikePrefix { prefix } {
-    return refuse("{prefix} looks like a routing prefix")
-  }
-
-  Request { size, reference } = asked else return
-
-  // The question may have been open since yesterday, so the day is read again.
-  batch = Batch { day: calendar.day(), size, reference }
-  reservation = locked.reserve(batch) catch e {
+  reserved = reserve_batch(locked, calendar) catch e {
     reason = match e {
-      AlreadySent(sent) => "{sent.reference} is already batch {ordinal(sent.index)} of {batch.day}"
-      TooLarge { left } => "that's more than the {numbers(left)} left for {batch.day}"
+      LooksLikePrefix { prefix } => "{prefix} looks like a routing prefix"
+      AlreadySent { day, reference, index } =>
+        "{reference} is already batch {ordinal(index)} of {day}"
+      TooLarge { day, left } => "that's more than the {numbers(left)} left for {day}"
       else => fail e
     }
 
-    return refuse(reason)
+    return tell("Refused: {reason}. None were issued.")
   }
 
-  settle(reservation, :just_reserved)
+  if take reserved is some(reservation) { settle(reservation, :just_reserved) }
 }
 
-fn refuse(reason: Str) { tell("Refused: {reason}. None were issued.") }
+// Reserves the batch that the clerk asks for. Returns none if the clerk goes back instead.
+fn reserve_batch(take locked: Locked, calendar: Calendar) -> Reservation? {
+  proved require locked.originator.reserved is none
+  claim before Locked.reserve(_, batch) { last Calendar.day(calendar) returned batch.day }
+
+  day = calendar.day()
+  tell("{locked.originator.name} has {numbers(locked.originator.left_on(day))} left for {day}.")
+  Request { size, reference } = try clerk.ask_for(request.question, typed => request.parse(typed))
+
+  // The question may have been open since yesterday, so the day is read again.
+  locked.reserve(Batch { day: calendar.day(), size, reference })
+}
 
 // Shows a batch's numbers, and records or releases it as the clerk says.
 fn settle(take reservation: Reservation, origin: Origin) {

@@ -12,10 +12,10 @@ pub type Name = Text where is_printable(it), "must be printable text that isn't 
 // A batch that has been reserved, and not yet recorded or released.
 pub data Batch { day: Date, size: BatchSize, reference: Reference? = none }
 
-pub data TooLarge { left: Int }
+pub data TooLarge { day: Date, left: Int }
 
 // The day's batch at this index is the earliest whose reference matches this one.
-pub data AlreadySent { reference: Reference, index: Size }
+pub data AlreadySent { day: Date, reference: Reference, index: Size }
 
 // Reserving a batch doesn't move the counter or change a pool. Only recording it does, so its
 // numbers can always be worked out again, and releasing it has nothing to undo. That's why a number
@@ -174,11 +174,11 @@ pub fn Originator.reserve(edit self, batch: Batch) {
 
   if batch.reference is some(reference)
       and history.find_matching_reference(@batches_on(batch.day), reference) is some(index) {
-    fail AlreadySent { reference, index }
+    fail AlreadySent { day: batch.day, reference, index }
   }
 
   left = @left_on(batch.day)
-  if batch.size > left { fail TooLarge { left } }
+  if batch.size > left { fail TooLarge { day: batch.day, left } }
   @reserved = batch
 }
 

@@ -47,11 +47,11 @@ test "a batch that ends on the last number leaves the counter at the first" {
 
 test "a batch that doesn't fit is refused, and one that just fits isn't" {
   var sender = acme()
-  expect sender.send(7, 10_000_000) fails TooLarge { left: 9_999_999 }
+  expect sender.send(7, 10_000_000) fails TooLarge { day: january(7), left: 9_999_999 }
   _ = sender.send(7, 9_999_990)
-  expect sender.send(7, each(10, Int.max_value())) fails TooLarge { left: 9 }
+  expect sender.send(7, each(10, Int.max_value())) fails TooLarge { day: january(7), left: 9 }
   expect sender.send(7, 9) == [(9_999_991, 9_999_999)]
-  expect sender.send(7, 1) fails TooLarge { left: 0 }
+  expect sender.send(7, 1) fails TooLarge { day: january(7), left: 0 }
 }
 
 test "each recorded batch is kept under its own day, and an abandoned one isn't" {
@@ -74,6 +74,7 @@ test "a reference is refused on the day that it was sent, whatever the size" {
   var sender = acme()
   for reference in [none, none, some(Reference("a.ach"))] { _ = sender.send(7, 1, reference) }
   expect sender.send(7, each(1, 9_999_999), "a.ach") fails AlreadySent {
+    day: january(7),
     reference: "a.ach",
     index: 2,
   }
@@ -85,7 +86,12 @@ test "a reference that's all invisible matches another, but not a batch that has
   var sender = acme()
   _ = sender.send(7, 1)
   _ = sender.send(7, 1, "\u{ad}")
-  expect sender.send(7, 1, "\u{3164}") fails AlreadySent { reference: "\u{3164}", index: 1 }
+  expect sender.send(7, 1, "\u{3164}") fails AlreadySent {
+    day: january(7),
+    reference: "\u{3164}",
+    index: 1,
+  }
+
   expect sender.send(7, 1) == [(3, 3)]
 }
 
@@ -129,7 +135,7 @@ test "a reference is refused just when its letters were sent, however they're ty
   for spelling in spellings {
     reference = spelling.reference()
     if sent.find_where(earlier => earlier.letters == spelling.letters) is some(index) {
-      expect sender.send(7, 1, reference) fails AlreadySent { reference, index }
+      expect sender.send(7, 1, reference) fails AlreadySent { day: january(7), reference, index }
     } else {
       _ = sender.send(7, 1, reference)
       sent.push(spelling)

@@ -138,7 +138,7 @@ fn show(originator: Originator, origin: Origin) {
     originator.reserved is some(batch)
       and io.printed()
         == "{heading(originator.name, batch, origin)}\n".bytes
-          + listing(originator.prefix, originator.reserved_runs())
+          + printed_runs(originator.prefix, originator.reserved_runs())
   }
 
   batch = originator.reserved else panic("a batch is reserved")
@@ -151,12 +151,12 @@ fn heading(name: Name, batch: Batch, origin: Origin) -> Text {
     + "{as_reference(batch.reference)}:"
 }
 
-spec fn listing(prefix: Prefix, runs: [Run]) -> [u8] {
+spec fn printed_runs(prefix: Prefix, runs: [Run]) -> [u8] {
   runs.flat_map(part => "  {run_text(prefix, part)}\n".bytes)
 }
 
 fn show_runs(prefix: Prefix, runs: [Run]) {
-  claim if succeeds { io.printed() == listing(prefix, runs) }
+  claim if succeeds { io.printed() == printed_runs(prefix, runs) }
 
   for part in runs { tell("  {run_text(prefix, part)}") }
 }

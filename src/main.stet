@@ -24,7 +24,9 @@ claim before Locked.reserve(_, batch) {
   last clerk.ask returned typed and request.asks_for(typed, batch.size, batch.reference)
 }
 
-// No routing prefix is ever taken as a batch size, whatever its digits are.
+// No routing prefix is ever taken as a batch size, whatever its digits are. request.parse refuses
+// one that starts with 0, and claims that any other doesn't meet pool.fits_in_a_day. Pool.size,
+// Originator.reserve and Locked.reserve then claim, in turn, that such a size is never reserved.
 claim before issuing.settle(_, _) inside issuing.serve {
   if Locked.reserve returned _ {
     last clerk.ask returned typed and not trace_number.is_prefix(request.first_word(typed))

@@ -2,7 +2,9 @@
 import json { Json }
 import time { Date }
 import ./history { SentBatch, shares_no_exact_reference, shares_no_number }
-import ./pool { BatchSize, Pool, Run, Sequence, is_in_turn, last_sequence, steps, times_in, total }
+import ./pool {
+  BatchSize, Pool, Run, Sequence, fits_in_a_day, is_in_turn, last_sequence, steps, times_in, total,
+}
 import ./printable { is_printable }
 import ./reference { Reference }
 import ./trace_number { Prefix }
@@ -168,9 +170,11 @@ pub fn Originator.reserve(edit self, batch: Batch) {
   claim (fails AlreadySent) == (old self).has_matching_reference(batch)
   claim fails
     == ((old self).has_matching_reference(batch) or batch.size > (old self).left_on(batch.day))
-  claim if batch.size > 9_999_999 { fails }
   claim if fails { identical(self, old self) }
   claim if succeeds { @is_reservation_of(old self, batch) }
+
+  // This is what refuses a routing prefix that was typed as a size, and doesn't start with 0.
+  claim if not fits_in_a_day(batch.size) { fails }
 
   if batch.reference is some(reference)
       and history.find_matching_reference(@batches_on(batch.day), reference) is some(index) {

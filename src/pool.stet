@@ -9,6 +9,10 @@ pub type Sequence = Int where 1 <= it <= last_sequence
 
 pub type BatchSize = Int where it >= 1
 
+// Whether a day has this many numbers. A routing prefix that's read as a size never fits, unless it
+// starts with 0. The claims that use this are the steps of that proof, which main.stet describes.
+pub spec fn fits_in_a_day(size: Int) -> Bool { size <= 9_999_999 }
+
 // Consecutive sequence numbers, including both ends.
 pub data Run { first: Sequence, last: Sequence } where first <= last
 
@@ -79,7 +83,10 @@ pub fn Pool.full() -> Pool {
 }
 
 pub fn Pool.size(self) -> Int {
-  claim result == total(@runs) and result <= 9_999_999
+  claim result == total(@runs)
+
+  // So a size that doesn't fit in a day is always more than what's left.
+  claim fits_in_a_day(result)
 
   proof total_is_at_most_last(@runs)
   size_of(@runs)

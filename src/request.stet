@@ -2,7 +2,7 @@
 // payroll.ach.
 import unicode
 import ./clerk { BadAnswer, Question }
-import ./pool { BatchSize }
+import ./pool { BatchSize, fits_in_a_day }
 import ./reference { Reference }
 import ./trace_number { Prefix, is_prefix }
 
@@ -36,12 +36,13 @@ pub spec fn asks_for(typed: Str, size: Int, reference: Reference?) -> Bool {
 // the word "as".
 pub fn parse(typed: Str) -> Request? {
   claim if succeeds and result is some(request) { asks_for(typed, request.size, request.reference) }
+
+  // A prefix that starts with 0 is refused here. Any other is left to be refused as too large.
   claim (fails LooksLikePrefix) == (is_prefix(first_word(typed)) and typed.starts_with("0"))
   claim if succeeds and result is some(request) and is_prefix(first_word(typed)) {
-    request.size > 9_999_999
+    not fits_in_a_day(request.size)
   }
 
-  // Any other prefix is more than a day's numbers, so it's refused as too large.
   (digits, rest) = cut_word(typed)
   if Prefix.of(digits) is some(prefix) and prefix.starts_with("0") {
     fail LooksLikePrefix { prefix }

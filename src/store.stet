@@ -6,7 +6,7 @@ import file_details
 import io
 import json
 import ./originator { AlreadySent, Batch, Name, Originator, TooLarge }
-import ./pool { Sequence }
+import ./pool { Sequence, fits_in_a_day }
 import ./trace_number { Prefix }
 
 const file_name = "originator.json"
@@ -309,7 +309,7 @@ pub fn Locked.reserve(take self, batch: Batch) -> Reservation {
     saved.file == old @file and saved.originator.is_reservation_of(old @originator, batch)
   }
 
-  claim if succeeds { is_saved(result.locked) and batch.size <= 9_999_999 }
+  claim if succeeds { is_saved(result.locked) }
   claim if (old @originator).has_matching_reference(batch) {
     fails AlreadySent and Locked.save never called
   } else if batch.size > (old @originator).left_on(batch.day) {
@@ -317,6 +317,9 @@ pub fn Locked.reserve(take self, batch: Batch) -> Reservation {
   } else {
     succeeds or Locked.save failed _
   }
+
+  // So a routing prefix that was typed as a size is never reserved.
+  claim if succeeds { fits_in_a_day(batch.size) }
 
   @originator.reserve(batch)
   @save()

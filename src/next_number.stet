@@ -11,8 +11,19 @@ const question = Question { subject: "Next trace number", hint: number_hint }
 data NextNumber { digits: Text, prefix: Prefix, next: Sequence }
 
 pub fn run(data: Store) {
-  chosen = clerk.ask_for(question, typed => read_next_number(data, typed)) else return
+  chosen = ask_for_next_number(data) else return
   tell(set(data, chosen))
+}
+
+fn ask_for_next_number(data: Store) -> NextNumber? {
+  claim if succeeds and result is some(chosen) {
+    last clerk.ask returned typed
+      and trace_number.parse(typed) is some(number)
+      and number.prefix == chosen.prefix
+      and number.ending == chosen.next
+  }
+
+  clerk.ask_for(question, typed => read_next_number(data, typed))
 }
 
 // Returns none unless the answer is a trace number.

@@ -12,8 +12,9 @@ import ./issuing { Calendar, StillReserved }
 import ./listing
 import ./originator { Originator }
 import ./request
+import ./saved_file { Unreadable }
 import ./session
-import ./store { Changed, Damaged, Locked, Missing, Reservation, Store, Unreadable }
+import ./store { Changed, Locked, Reservation, Store }
 import ./trace_number
 
 // A batch belongs to the originator that was picked, and has the size and the reference that were
@@ -165,9 +166,7 @@ fn main() -> u8 {
       }
       system.FsError(problem) => report(1, "the terminal failed: {problem}")
       Changed(problem) => report(1, "{problem}")
-      Damaged(problem) => report(1, "{problem}")
-      Missing(problem) => report(1, "{problem}")
-      Unreadable(problem) => report(1, "{problem.cause}")
+      Unreadable(problem) => report(1, "{problem}")
       io.Error(problem) => report(1, "{problem}")
     }
   }

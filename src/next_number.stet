@@ -1,7 +1,8 @@
 // What happens when a clerk picks `next`: an originator's numbers carry on from the one typed.
 import ./clerk { BadAnswer, Question, tell }
 import ./pool { Sequence }
-import ./store { Damaged, InUse, Locked, Missing, Store, Unreadable }
+import ./saved_file { Unreadable }
+import ./store { InUse, Locked, Store }
 import ./trace_number { Prefix, TraceNumber }
 import ./wording { in_use, number_hint, unknown_prefix, unreadable }
 
@@ -48,7 +49,7 @@ fn set(data: Store, chosen: NextNumber) -> Text {
   locked = data.lock(prefix) catch e {
     return match e {
       InUse(_) => in_use(prefix)
-      Missing(_) | Damaged(_) | Unreadable(_) => unreadable(prefix)
+      Unreadable(_) => unreadable(prefix)
       else => fail e
     }
   }

@@ -62,7 +62,7 @@ pub spec fn Originator.remembers(self, earlier: Originator) -> Bool {
 
 // Each kept number is used, and is in just one batch of its day. A reference is too, and won't be
 // repeated by recording the reserved batch. This isn't a claim on the type, since the JSON reader
-// would take too long to test it as it's written. Store.load asks `contradiction` instead.
+// would take too long to test it as it's written. saved_file.load asks `contradiction` instead.
 // References are compared exactly here, since earlier versions saved some that match.
 pub spec fn Originator.is_consistent(self) -> Bool {
   (if @reserved is some(batch) { not @has_exact_reference(batch) }) and every day: Date {

@@ -4,9 +4,9 @@
 import file_changes { Snapshot }
 import file_details
 import io
-import json
 import ./originator { AlreadySent, Batch, Name, Originator, TooLarge }
 import ./pool { Sequence, fits_in_a_day }
+import ./saved_file { Loaded, Unreadable, encode }
 import ./trace_number { Prefix }
 
 const file_name = "originator.json"
@@ -15,26 +15,6 @@ pub type Store { folder: Path }
 
 pub data AlreadyAdded {}
 pub data InUse {}
-
-// A file that can't be trusted. It's never replaced, since that would forget used numbers.
-pub data Damaged { file: Text, reason: Text }
-
-pub Damaged is Shown {
-  fn text(self) -> Text { "{@file} is damaged: {@reason}" }
-}
-
-// An originator's file is gone. It's never made again, since that would restart its numbers.
-pub data Missing { file: Text }
-
-pub Missing is Shown {
-  fn text(self) -> Text {
-    "{@file} is missing. Put it back, since it says which numbers have been sent"
-  }
-}
-
-// An originator's folder or file couldn't be opened or read, which is told apart from a failed
-// save.
-pub data Unreadable { cause: io.Error }
 
 // Something else replaced or removed a file while this session had it locked.
 pub data Changed { file: Text }
@@ -71,8 +51,6 @@ fn Store.has_folder(self, prefix: Prefix) -> Bool {
 
 // The folder is locked, and not the file, because each save puts a new file at that name.
 fn Store.lock_of(self, prefix: Prefix) -> Path { "{@folder_of(prefix)}/" }
-
-fn encode(originator: Originator) -> Text { "{json.encode(originator)}\n" }
 
 // The prefixes of all the originators, in order.
 pub fn Store.prefixes(self) -> List<Prefix> {
@@ -137,44 +115,15 @@ pub fn Store.add(self, prefix: Prefix, name: Name) {
   io.rename_new(@draft_of(prefix), @folder_of(prefix))
 }
 
-// An originator, and the bytes that it was read from.
-pub data Loaded { originator: Originator, contents: List<u8> }
-
 pub fn Store.load(self, prefix: Prefix) -> Loaded {
+  claim before saved_file.load(file, owner) { file == @file_of(prefix) and owner == prefix }
   claim if succeeds {
-    result.originator.prefix == prefix
-      and result.originator.is_consistent()
-      and last io.read returned result.contents
+    last saved_file.load returned loaded and identical(result, loaded)
+  } else {
+    saved_file.load failed _
   }
 
-  claim before io.read(path, _) { path == @file_of(prefix) }
-
-  // What was saved reads back the same, and is never taken for a damaged file.
-  claim every saved: Originator {
-    if saved.prefix == prefix
-        and saved.is_consistent()
-        and (any io.read(_, _) returned contents { contents == encode(saved).bytes }) {
-      succeeds and result.originator == saved
-    }
-  }
-
-  file = @file_of(prefix)
-  contents = io.read(file) catch cause {
-    if cause.reason is :missing { fail Missing { file: file.display() } }
-    fail Unreadable { cause }
-  }
-
-  originator = json.decode_saved<Originator>(contents) catch e {
-    fail Damaged { file: file.display(), reason: "{e}" }
-  }
-
-  if originator.prefix != prefix {
-    fail Damaged { file: file.display(), reason: "it belongs to originator {originator.prefix}" }
-  }
-
-  if originator.contradiction() is some(reason) { fail Damaged { file: file.display(), reason } }
-
-  Loaded { originator, contents }
+  saved_file.load(@file_of(prefix), prefix)
 }
 
 // Reads an originator for a clerk to look at, even while another session has it locked.
@@ -221,7 +170,7 @@ pub fn Store.lock(self, prefix: Prefix) -> Locked {
 
   lock = io.lock(@lock_of(prefix), wait: 0s) catch cause {
     if cause.reason is :busy { fail InUse {} }
-    fail Unreadable { cause }
+    fail Unreadable.inaccessible(cause)
   }
 
   Loaded { originator, contents } = @load(prefix)

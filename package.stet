@@ -4,4 +4,4 @@ stet 55 sha384:26ddffcae810c9e652173bd82c143449b901fbec22662ef3d37be99e9c436ea6b
 limits src/main.stet
   may edit $--data, $HOME/.local/share/trace-numbers, $XDG_DATA_HOME/trace-numbers
   may read /etc/localtime, /usr/share/zoneinfo
-  only src/store may use files except files.read
+  only src/locking, src/store may use files except files.read

@@ -4,10 +4,11 @@ import screen_io { Interrupted }
 import time { Date }
 import zone { Zone }
 import ./clerk { Question, tell }
+import ./locking { InUse, Locked, Reservation, lock_originator }
 import ./originator { AlreadySent, Batch, Name, Originator, TooLarge }
 import ./pool { Run }
 import ./request { LooksLikePrefix, Request }
-import ./store { InUse, Locked, Reservation, Store }
+import ./store { Store }
 import ./trace_number { Prefix, run_text }
 import ./wording { as_reference, in_use, numbers, ordinal }
 
@@ -38,7 +39,7 @@ table Origin    | label: Str {
 }
 
 pub fn serve(data: Store, prefix: Prefix, calendar: Calendar) {
-  locked = data.lock(prefix) catch InUse {} { return tell(in_use(prefix)) }
+  locked = lock_originator(data, prefix) catch InUse {} { return tell(in_use(prefix)) }
   if locked.originator.reserved is none { return issue_batch(locked, calendar) }
 
   tell("This batch was never recorded or abandoned. Find out whether its file was sent.")

@@ -10,11 +10,12 @@ import zone
 import ./clerk
 import ./issuing { Calendar, StillReserved }
 import ./listing
+import ./locking { Changed, Locked, Reservation }
 import ./originator { Originator }
 import ./request
 import ./saved_file { Unreadable }
 import ./session
-import ./store { Changed, Locked, Reservation, Store }
+import ./store { Store }
 import ./trace_number
 
 // A batch belongs to the originator that was picked, and has the size and the reference that were
@@ -102,7 +103,7 @@ claim never uses files except [
 ]
 
 claim never uses Locked.save except [
-  Store.lock,
+  locking.lock_originator,
   Locked.reserve,
   Locked.set_next,
   Reservation.record,

@@ -1,8 +1,9 @@
 // What happens when a clerk picks `next`: an originator's numbers carry on from the one typed.
 import ./clerk { BadAnswer, Question, tell }
+import ./locking { InUse, Locked, lock_originator }
 import ./pool { Sequence }
 import ./saved_file { Unreadable }
-import ./store { InUse, Locked, Store }
+import ./store { Store }
 import ./trace_number { Prefix, TraceNumber }
 import ./wording { in_use, number_hint, unknown_prefix, unreadable }
 
@@ -46,7 +47,7 @@ fn set(data: Store, chosen: NextNumber) -> Text {
   }
 
   NextNumber { digits, prefix, next } = chosen
-  locked = data.lock(prefix) catch e {
+  locked = lock_originator(data, prefix) catch e {
     return match e {
       InUse(_) => in_use(prefix)
       Unreadable(_) => unreadable(prefix)

@@ -99,8 +99,9 @@ pub spec fn Locked.expects_latest(self) -> Bool {
     or (last Locked.save(earlier) returned _ and @seen.bytes == encode(earlier.originator).bytes)
 }
 
-// The same file, with a batch reserved, recorded or released.
-pub spec fn Locked.is_step_from(self, earlier: Locked) -> Bool {
+// A save can make one of four changes. In these three, the same file has a batch reserved, recorded
+// or released.
+pub spec fn Locked.is_batch_change_from(self, earlier: Locked) -> Bool {
   opaque
 
   (now, was) = (@originator, earlier.originator)
@@ -112,7 +113,7 @@ pub spec fn Locked.is_step_from(self, earlier: Locked) -> Bool {
     }
 }
 
-// The same file, with the next number set.
+// In the fourth, the same file has the next number set.
 pub spec fn Locked.is_setting_from(self, earlier: Locked, next: Int) -> Bool {
   @file == earlier.file
     and Sequence.of(next) is some(number)

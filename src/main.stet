@@ -74,16 +74,19 @@ claim before Locked.save(saved) {
 // The file that a save replaces is the one that the session last read or saved.
 claim before Locked.save(saved) { saved.expects_latest() }
 
-// A save repeats what was read, is one step on from the save before it, or sets the next number
-// to the one that was just typed, for the originator that has its prefix.
+// A save repeats what was read, or makes one change to the save before it. That reserves, records
+// or releases a batch, or sets the next number to the one that was just typed.
 claim before Locked.save(saved) {
   (last Store.load(_, _) returned loaded and identical(saved.originator, loaded.originator))
-    or (last Locked.save(earlier) returned _ and saved.is_step_from(earlier))
     or (last Locked.save(earlier) returned _
-      and last clerk.ask returned typed
-      and trace_number.parse(typed) is some(number)
-      and saved.originator.prefix == number.prefix
-      and saved.is_setting_from(earlier, number.ending))
+      and (saved.is_batch_change_from(earlier) or is_typed_setting(saved, earlier)))
+}
+
+spec fn is_typed_setting(saved: Locked, earlier: Locked) -> Bool {
+  last clerk.ask returned typed
+    and trace_number.parse(typed) is some(number)
+    and saved.originator.prefix == number.prefix
+    and saved.is_setting_from(earlier, number.ending)
 }
 
 // However the data folder was named, a ~ that no shell has expanded is never taken for a folder.

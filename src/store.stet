@@ -1,6 +1,7 @@
-// The data folder. Each originator has a folder in it, named by its prefix, with one file that
-// holds all of its state and is only ever replaced whole. An originator lasts as long as its
-// folder, even if the file is lost.
+// The data folder's layout. Each originator has a folder in it, or a link to one, that's named by
+// its prefix. In there, one file holds all of its state, and is only ever replaced whole. An
+// originator lasts as long as that folder or link, even if the file is lost or the link leads
+// nowhere.
 import file_details
 import io
 import ./originator { Name, Originator }
@@ -22,22 +23,23 @@ pub fn Store.folder_of(self, prefix: Prefix) -> Path { "{@folder}/{prefix}" }
 
 pub fn Store.file_of(self, prefix: Prefix) -> Path { "{@folder_of(prefix)}/{file_name}" }
 
+// The folder is locked, and not the file, because each save puts a new file at that name.
+pub fn Store.lock_of(self, prefix: Prefix) -> Path { "{@folder_of(prefix)}/" }
+
 // Where a new originator's folder is filled, before it gets its name.
 fn Store.draft_of(self, prefix: Prefix) -> Path { "{@folder}/.adding-{prefix}" }
 
 fn Store.draft_file_of(self, prefix: Prefix) -> Path { "{@draft_of(prefix)}/{file_name}" }
 
-// A link that can't be followed counts too, since its folder may only have been moved.
-fn Store.has_folder(self, prefix: Prefix) -> Bool {
+// Whether the prefix names a folder, a link to one, or a link that can't be followed, whose folder
+// may only have been moved. A plain file, or a link to one, isn't an originator.
+fn Store.has_originator(self, prefix: Prefix) -> Bool {
   kind = file_details.metadata(@folder_of(prefix), follow: false)?.kind
   if kind != :link { return kind == :folder }
 
   target = io.stat(@folder_of(prefix)) catch _ { none }
   target is none or target?.kind == :folder
 }
-
-// The folder is locked, and not the file, because each save puts a new file at that name.
-pub fn Store.lock_of(self, prefix: Prefix) -> Path { "{@folder_of(prefix)}/" }
 
 // The prefixes of all the originators, in order.
 pub fn Store.prefixes(self) -> List<Prefix> {
@@ -49,7 +51,7 @@ pub fn Store.prefixes(self) -> List<Prefix> {
     prefix = Prefix.of(name) else continue
 
     // One that can't be looked at is listed, so that nobody takes it for missing.
-    may_exist = @has_folder(prefix) catch _ { true }
+    may_exist = @has_originator(prefix) catch _ { true }
     if may_exist { prefixes.push(prefix) }
   }
 
@@ -92,7 +94,7 @@ pub fn Store.add(self, prefix: Prefix, name: Name) {
 
   // Adds take turns, so a draft that's already there is from one that was cut short.
   _lock = io.lock("{@folder}/")
-  if @has_folder(prefix) {
+  if @has_originator(prefix) {
     io.sync_parent(@folder_of(prefix))  // Whoever added it may have stopped before syncing it.
     fail AlreadyAdded {}
   }

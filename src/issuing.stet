@@ -77,6 +77,9 @@ fn issue_batch(take locked: Locked, calendar: Calendar) {
 fn reserve_batch(take locked: Locked, calendar: Calendar) -> Reservation? {
   proved require locked.originator.reserved is none
   claim before Locked.reserve(_, batch) { last Calendar.day(calendar) returned batch.day }
+  claim if succeeds and result is some(reservation) {
+    reservation.locked.originator.prefix == old locked.originator.prefix
+  }
 
   day = calendar.day()
   tell("{locked.originator.name} has {numbers(locked.originator.left_on(day))} left for {day}.")

@@ -67,6 +67,7 @@ pub fn ask_for<T: Owned, E>(question: Question, parse: fn(Str) -> T? fails E | B
       }
   }
 
+  // A blank is a good answer whose value is none, and so isn't asked for again.
   subject = "{question.subject} (blank to go back)"
   ask_until<T?, E>(Question { ..question, subject }, answer => {
     if answer.is_empty() { some(none) } else { some(some(try parse(answer))) }

@@ -48,6 +48,7 @@ pub fn serve(data: Store, prefix: Prefix, calendar: Calendar) {
 
 fn issue_batch(take locked: Locked, calendar: Calendar) {
   proved require locked.originator.reserved is none
+  claim before Locked.reserve(_, batch) { last Calendar.day(calendar) returned batch.day }
 
   // A size that was typed ends in a settled batch, unless it's refused or something fails.
   claim if succeeds {
@@ -76,7 +77,8 @@ fn issue_batch(take locked: Locked, calendar: Calendar) {
 // Reserves the batch that the clerk asks for. Returns none if the clerk goes back instead.
 fn reserve_batch(take locked: Locked, calendar: Calendar) -> Reservation? {
   proved require locked.originator.reserved is none
-  claim before Locked.reserve(_, batch) { last Calendar.day(calendar) returned batch.day }
+
+  // The proof that only the picked originator's numbers are shown relies on this.
   claim if succeeds and result is some(reservation) {
     reservation.locked.originator.prefix == old locked.originator.prefix
   }
